@@ -1,0 +1,143 @@
+// Which files show through a stack of layers.
+import json { Json }
+import ./paths { directories_of, is_beneath }
+
+// An image's layers are numbered from 1.
+pub data LayerId is Json { image: Int, layer: Int }
+
+// The layer that introduced a file, and the path that it had there.
+pub data Origin is Json { image: Int, layer: Int, path: Text }
+
+// `placed_by` is the layer that put the file at its present path. That's its origin's, unless the
+// file is a copy.
+pub data File { edition: Text, origin: Origin, placed_by: LayerId }
+
+// Hiding only applies to what's inherited, so a layer can empty a directory and fill it again.
+pub data Layer { files: Map<Text, File> = Map(), hidden: Set<Text> = Set() }
+
+// A layer mentions a path if it writes or hides that path, or a directory above it. It also does by
+// writing beneath the path, which makes that a directory.
+pub spec fn mentions(layer: Layer, path: Text) -> Bool {
+  layer.files.has(path)
+    or layer.hidden.has(path)
+    or (any hidden in layer.hidden { is_beneath(path, hidden) })
+    or (any written, _ in layer.files { is_beneath(path, written) or is_beneath(written, path) })
+}
+
+// The nearest layer that mentions a path decides what is there. The last layer is the nearest.
+pub spec fn file_at(stack: [Layer], path: Text) -> File? {
+  nearest = stack.last() else return none
+  if mentions(nearest, path) { return nearest.files.get(path) }
+  file_at(stack[..stack.size - 1], path)
+}
+
+// Returns the files that are visible from the top of `stack`. It looks at each file once, however
+// many layers are above it.
+pub fn flatten(stack: [Layer]) -> Map<Text, File> {
+  claim every path: Text { result.get(path) == file_at(stack, path) }
+
+  written = written_paths(stack)
+  var visible = Map<Text, File>(), above = Mask {}
+  for at, layer in reverse stack {
+    invariant every path: Text { visible.get(path) == file_at(stack[at..], path) }
+    invariant every path in written { above.masks(path) == any_mentions(stack[at..], path) }
+
+    above.let_through(layer, edit visible)
+    above.add(layer, written)
+    prove every path: Text { visible.get(path) == file_at(stack[at..], path) } by {
+      bottom_layer_shows_unless_mentioned(stack[at..], path)
+    }
+  }
+
+  visible
+}
+
+spec fn any_mentions(stack: [Layer], path: Text) -> Bool {
+  any layer in stack { mentions(layer, path) }
+}
+
+proof fn bottom_layer_shows_unless_mentioned(stack: [Layer], path: Text) {
+  require stack.size > 0
+  claim if any_mentions(stack[1..], path) {
+    file_at(stack, path) == file_at(stack[1..], path)
+  } else {
+    file_at(stack, path) == stack[0].files.get(path) and file_at(stack[1..], path) is none
+  }
+
+  if stack.size > 1 {
+    bottom_layer_shows_unless_mentioned(stack[..stack.size - 1], path)
+  }
+}
+
+fn written_paths(stack: [Layer]) -> Set<Text> {
+  claim every layer in stack {
+    every path, _ in layer.files { result.has(path) }
+  }
+
+  var written = Set<Text>()
+  for layer in stack {
+    for path, _ in layer.files { written.add(path) }
+  }
+
+  written
+}
+
+// What some layers mention.
+type Mask {
+  trees: Set<Text> = Set(),        // Written or hidden, which covers all that's beneath them too.
+  directories: Set<Text> = Set(),  // Written beneath, which only covers a file of the same name.
+}
+
+spec fn Mask.masks(self, path: Text) -> Bool {
+  @trees.has(path) or @directories.has(path) or any tree in @trees { is_beneath(path, tree) }
+}
+
+fn Mask.covers(self, path: Text) -> Bool {
+  claim result == @masks(path)
+
+  @trees.has(path)
+    or @directories.has(path)
+    or directories_of(path).any(directory => @trees.has(directory))
+}
+
+fn Mask.let_through(self, layer: Layer, edit visible: Map<Text, File>) {
+  claim every path: Text {
+    visible.get(path)
+      == if layer.files.has(path) and not @masks(path) {
+        layer.files.get(path)
+      } else {
+        (old visible).get(path)
+      }
+  }
+
+  for path, file in layer.files {
+    if not @covers(path) { visible[path] = file }
+  }
+}
+
+// A directory is only kept if some layer has written a file of its name, since deep paths would
+// otherwise take many times their size in memory.
+fn Mask.add(edit self, layer: Layer, written: Set<Text>) {
+  claim every path in written {
+    @masks(path) == ((old self).masks(path) or mentions(layer, path))
+  }
+
+  @trees.add_all(layer.hidden)
+  for path, _ in layer.files {
+    invariant every tree: Text {
+      @trees.has(tree)
+        == ((old @trees).has(tree)
+          or layer.hidden.has(tree)
+          or (layer.files.has(tree) and not _rest.has(tree)))
+    }
+
+    invariant every name in written {
+      @directories.has(name)
+        == ((old @directories).has(name)
+          or any done, _ in layer.files { not _rest.has(done) and is_beneath(done, name) })
+    }
+
+    @trees.add(path)
+    @directories.extend(directories_of(path).filter(directory => written.has(directory)))
+  }
+}
