@@ -5,7 +5,7 @@ import json { Json }
 import keys
 import sql { Row }
 import server/auth
-import server/http { Staff }
+import server/http { SignedIn, Staff }
 import server/row_ids { Id }
 import server/tables
 
@@ -37,6 +37,10 @@ pub fn sign_in(request: http.SignInRequest, admin_token: keys.Key) -> auth.SignI
   })
 }
 
+pub fn account_id(caller: SignedIn<Text>) -> Int {
+  caller.id.to_int() else panic("sign_in names each caller by their account's id")
+}
+
 // ## Accounts
 
 pub type Accounts {}
@@ -57,3 +61,47 @@ pub fn accounts() -> sql.Rows<Account> { Accounts.readable() }
 pub fn editable_accounts(maintainer: Staff<Text>) -> sql.Writable<Accounts, sql.Everyone> {
   Accounts.whole().for_staff(maintainer)
 }
+
+// ## Images
+// Every account may read every image. These tables are only ever added to, by a submission.
+
+pub type Images {}
+
+Images is tables.Shared {
+  name = "image"
+  fixed = ["id", "owner_id", "name", "parent_id", "layers", "depth", "submitted_at"]
+}
+
+pub Images is row_ids.Table {
+  Key = Int
+  fn column() -> row_ids.Column { Images.whole().ids_in("id") }
+}
+
+pub fn images() -> sql.Rows<Images> { Images.rows().read_only() }
+
+pub fn own_images(caller: SignedIn<Text>) -> sql.Writable<Images, sql.Everyone> {
+  Images.rows().restrict_to("owner_id = {account_id(caller)}")
+}
+
+pub type Layers {}
+
+Layers is tables.Shared {
+  name = "layer"
+  fixed = ["image_id", "number", "submitted"]
+}
+
+pub fn layers() -> sql.Rows<Layers> { Layers.rows().read_only() }
+
+pub fn new_layers() -> sql.Writable<Layers, sql.Everyone> { Layers.rows() }
+
+// Pairs each image with itself, its parent, its parent's parent, and so on.
+pub type Lineage {}
+
+Lineage is tables.Shared {
+  name = "lineage"
+  fixed = ["image_id", "ancestor_id"]
+}
+
+pub fn lineage() -> sql.Rows<Lineage> { Lineage.rows().read_only() }
+
+pub fn new_lineage() -> sql.Writable<Lineage, sql.Everyone> { Lineage.rows() }

@@ -1,6 +1,8 @@
 // What the tests of the whole server share: its callers, and the requests that they send.
+import codec
 import json
-import server/scenarios { TestClient, as_user }
+import sha256
+import server/scenarios { Reply, TestClient, as_user }
 
 pub const admin_token: Str = "the admin's token for tests"
 
@@ -17,3 +19,25 @@ pub fn add_account(name: Str, role: Str) -> TestClient {
 }
 
 pub fn add_team(name: Str) -> TestClient { add_account(name, "team") }
+
+// The edition of a file that holds this text.
+pub fn digest(text: Str) -> Text { "sha256:{codec.hex(sha256.sha256(text))}" }
+
+pub fn put(path: Str, text: Str) -> Text {
+  json.object().text("op", "put").text("path", path).text("edition", digest(text)).finish()
+}
+
+pub fn hide(path: Str) -> Text { json.object().text("op", "hide").text("path", path).finish() }
+
+// Each of `layers` is a list of changes.
+pub fn submit(team: TestClient, name: Str, parent: Int?, layers: [List<Text>]) -> Reply {
+  listed = layers.map(changes => "\{\"changes\":[{changes.join(",")}]}").join(",")
+  team.post(
+    "/images",
+    "\{\"name\":{json.quote(name)},\"parent\":{json.encode(parent)},\"layers\":[{listed}]}",
+  )
+}
+
+pub fn add_image(team: TestClient, name: Str, parent: Int?, layers: [List<Text>]) -> Int {
+  submit(team, name, parent, layers).int_at("id")
+}

@@ -21,5 +21,29 @@ pub Migrations is db.Schema {
         insert into account (name, role) values ('admin', 'maintainer')
         """,
     ),
+    db.step(
+      "create_image",
+      """
+        create table image (
+          id bigserial primary key,
+          owner_id bigint not null references account,
+          name text not null,
+          parent_id bigint references image check (parent_id < id),
+          layers integer not null,
+          depth integer not null,
+          submitted_at timestamptz not null default now());
+        create index image_by_name on image (owner_id, name, id);
+        create table layer (
+          image_id bigint not null references image,
+          number integer not null,
+          submitted text not null,
+          primary key (image_id, number));
+        create table lineage (
+          image_id bigint not null references image,
+          ancestor_id bigint not null references image check (ancestor_id <= image_id),
+          primary key (image_id, ancestor_id));
+        create index lineage_by_ancestor on lineage (ancestor_id, image_id)
+        """,
+    ),
   ]
 }

@@ -12,9 +12,13 @@ import server/http
 import ./access { Role }
 import ./accounts
 import ./database
+import ./submissions
+import ./images
 
 fn add_routes(edit router: http.Router<Text>) {
   accounts.add_routes(edit router)
+  images.add_routes(edit router)
+  submissions.add_routes(edit router)
   router.health("/healthz", () => true)
 }
 

@@ -3,7 +3,7 @@ import keys { FakeKeys }
 import server/db { Schema }
 import server/scenarios { anonymous }
 import server/test_db
-import ./client { add_team, admin, admin_token }
+import ./client { add_image, add_team, admin, admin_token, hide, put, submit }
 
 with scenarios
 
@@ -25,5 +25,58 @@ test "only maintainers hand out tokens, and a new token ends the last one" {
     expect web.post("/accounts/2/token", "").status() == 403
     expect admin().post("/accounts/2/token", "").status() == 201
     expect web.get("/accounts").status() == 401
+  })
+}
+
+// ## Images
+
+test "an image belongs to the team that submitted it, and every account can read it" {
+  with_server(() => {
+    (os, web) = (add_team("os"), add_team("web"))
+    base = add_image(os, "base", none, [[put("/bin/sh", "sh")]])
+    app = add_image(web, "app", base, [[], [hide("/bin")]])
+
+    shown = os.get("/images/{app}")
+    expect shown.text_at("owner") == "web" and shown.int_at("parent") == base
+    expect shown.int_at("layers") == 2
+    expect os.get("/images/{app}/layers/2").json_at("changes.0") == hide("/bin")
+    expect os.get("/images/{app}/layers/3").status() == 404
+    expect os.get("/images/99").status() == 404
+    expect os.get("/images").int_at("items.size") == 2
+    expect os.get("/images?owner=web").int_at("items.0.id") == app
+    expect os.get("/images?owner=web&name=base").int_at("items.size") == 0
+  })
+}
+
+test "a submission that's refused says where, and saves nothing" {
+  with_server(() => {
+    os = add_team("os")
+    expect submit(os, "a", 1, [[]]).text_at("code") == "unknown_image"
+    expect submit(os, "a", none, []).status() == 400
+    expect submit(os, "a", none, [[put("/a/../b", "x")]]).status() == 400
+    expect submit(os, "a\0", none, [[]]).status() == 400
+
+    twice = submit(os, "a", none, [[put("/a", "x")], [put("/b", "x"), put("/b", "y")]])
+    expect twice.status() == 422 and twice.text_at("code") == "written_twice"
+    expect twice.text_at("field") == "layers[1].changes[1]"
+    expect os.get("/images").int_at("items.size") == 0
+  })
+}
+
+test "an image has at most 500 layers, with those that it inherits" {
+  with_server(() => {
+    os = add_team("os")
+    base = add_image(os, "base", none, List.filled(499, List<Text>()))
+    expect submit(os, "a", base, [[], []]).text_at("code") == "too_large"
+    expect submit(os, "a", base, [[]]).status() == 201
+  })
+}
+
+test "a retry doesn't add an image twice, even if a reply is lost" {
+  with_server(() => {
+    os = add_team("os").with_header("idempotency-key", "k")
+    _ = simulate(only: [:lost_reply], () => submit(os, "base", none, [[put("/a", "x")]]))
+    expect submit(os, "base", none, [[put("/a", "x")]]).status() == 201
+    expect os.get("/images").int_at("items.size") == 1
   })
 }

@@ -1,0 +1,53 @@
+// Reading the images that have been submitted.
+import error
+import json { Json }
+import sql { Row }
+import server/db { Page, Tx }
+import server/http { SignedIn }
+import server/owned
+import server/row_ids { Id }
+import server/verbs { Verbs }
+import ./access { Images }
+
+pub fn add_routes(edit router: http.Router<Text>) {
+  router.read("GET /images", list_images)
+  router.query("GET /images/:id", show_image)
+  router.read("GET /images/:id/layers/:number", show_layer)
+}
+
+pub data Image is Json, Row {
+  id: Id<Images>,
+  owner: Text,
+  name: Text,
+  parent: Int?,
+  layers: Int,
+  submitted_at: Moment,
+}
+
+pub fn all() -> sql.Rows<Image> {
+  """
+    select image.id, account.name as owner, image.name, parent_id as parent, layers, submitted_at
+    from {access.images()} join {access.accounts()} on account.id = image.owner_id
+    """
+}
+
+// Fails with 404 if there's no such image.
+pub fn get(edit tx: Tx, id: Int) -> Image { error.found(tx.find<Image>(all(), id)) }
+
+data Filter is http.Query { owner: Text? = none, name: Text? = none }
+
+fn list_images(_: SignedIn<Text>, filter: Filter, paging: owned.Wanted<100>) -> Page<Image> {
+  var rows = all()
+  if filter.owner is some(owner) { rows = rows.where("owner = {owner}") }
+  if filter.name is some(name) { rows = rows.where("name = {name}") }
+  db.page<Image>(rows, "id", paging.page())
+}
+
+fn show_image(_: SignedIn<Text>, edit tx: Tx, id: Int) -> Image { get(edit tx, id) }
+
+fn show_layer(_: SignedIn<Text>, id: Int, number: Int) -> http.Response {
+  submitted = db.one<Text>(
+    "select submitted from {access.layers()} where image_id = {id} and number = {number}"
+  )
+  http.json(200, error.found(submitted))
+}

@@ -1,0 +1,80 @@
+// Submitting an image. It's saved in one transaction, and nothing changes it afterward.
+import error
+import json { Json }
+import sql { Row }
+import server/db { Tx }
+import server/http { Created, SignedIn }
+import server/row
+import server/verbs { Verbs }
+import ./access
+import ./changes { Change }
+import ./images { Image }
+import ./layers { Layer, LayerId }
+
+// The most that an image may have, with those that it inherits.
+const max_layers = 500
+
+pub fn add_routes(edit router: http.Router<Text>) {
+  router.with(http.Options { max_body: 32 << 20 }, large => large.change("POST /images", submit))
+}
+
+type Name = Text where 1 <= it.char_count() <= 255
+type Note = Text where it.char_count() <= 10_000
+type NewLayers = List<NewLayer> where 1 <= it.size <= max_layers, "must have 1 to 500 layers"
+
+data NewLayer is Json { note: Note? = none, changes: List<Change> }
+data NewImage is Json { name: Name, parent: Int? = none, layers: NewLayers }
+data LayerRow is Row { image_id: Int, number: Int, submitted: Text }
+
+fn submit(caller: SignedIn<Text>, edit tx: Tx, new: NewImage) -> Created<Image> {
+  id = add_image(edit tx, caller, new)
+  var rows = List<LayerRow>()
+  for at, layer in new.layers {
+    _ = to_layer(LayerId { image: id, layer: at + 1 }, layer.changes)
+    rows.push(LayerRow { image_id: id, number: at + 1, submitted: json.encode(layer) })
+  }
+
+  _ = tx.insert_all(access.new_layers(), rows)
+  Created(images.get(edit tx, id))
+}
+
+// Adds the image's own row and its lineage, and returns its id.
+fn add_image(edit tx: Tx, caller: SignedIn<Text>, new: NewImage) -> Int {
+  depth = inherited_depth(edit tx, new.parent) + new.layers.size
+  if depth > max_layers {
+    fail refusal("layers", "would make more than {max_layers} with the parent's", "too_large")
+  }
+
+  id = row.required(tx.execute_one<Int>("""
+    insert into {access.own_images(caller)} (owner_id, name, parent_id, layers, depth)
+    values ({access.account_id(caller)}, {new.name}, {new.parent}, {new.layers.size}, {depth})
+    returning id
+    """))
+
+  ancestors =
+    tx.all<Int>("select ancestor_id from {access.lineage()} where image_id = {new.parent}")
+  _ = tx.insert_all(
+    access.new_lineage(),
+    (ancestors + [id]).map(ancestor_id => Ancestry { image_id: id, ancestor_id }),
+  )
+  id
+}
+
+data Ancestry is Row { image_id: Int, ancestor_id: Int }
+
+fn inherited_depth(edit tx: Tx, parent: Int?) -> u16 {
+  id = parent else return 0
+  tx.one<u16>("select depth from {access.images()} where id = {id}")
+    else fail refusal("parent", "isn't an image", "unknown_image")
+}
+
+fn to_layer(id: LayerId, listed: [Change]) -> Layer {
+  changes.to_layer(id, listed) catch refused {
+    field = "layers[{id.layer - 1}].changes[{refused.change}]"
+    fail refusal(field, "{refused.problem.message}", "{refused.problem}")
+  }
+}
+
+fn refusal(field: Str, reason: error.Sentence, code: error.Sentence) -> error.Error {
+  error.with_field(error.new(422, reason, code), field)
+}
