@@ -8,4 +8,6 @@ limits src/main.stet
   // One file says which rows a statement can reach. Plain SQL can reach any.
   only src/access may use server/tables
   only src/submissions may use src/access.own_images, src/access.new_layers, src/access.new_lineage
+  only src/traces may use src/access.new_traces
+  only src/submissions may use src/traces.save
   nobody may use db.unchecked

@@ -105,3 +105,14 @@ Lineage is tables.Shared {
 pub fn lineage() -> sql.Rows<Lineage> { Lineage.rows().read_only() }
 
 pub fn new_lineage() -> sql.Writable<Lineage, sql.Everyone> { Lineage.rows() }
+
+pub type Traces {}
+
+Traces is tables.Shared {
+  name = "trace"
+  fixed = ["image_id", "path", "edition", "fate", "was"]
+}
+
+pub fn traces() -> sql.Rows<Traces> { Traces.rows().read_only() }
+
+pub fn new_traces() -> sql.Writable<Traces, sql.Everyone> { Traces.rows() }

@@ -41,3 +41,8 @@ pub fn submit(team: TestClient, name: Str, parent: Int?, layers: [List<Text>]) -
 pub fn add_image(team: TestClient, name: Str, parent: Int?, layers: [List<Text>]) -> Int {
   submit(team, name, parent, layers).int_at("id")
 }
+
+// The value of `field` in each item of a reply's list.
+pub fn column(reply: Reply, field: Str, list: Str = "items") -> List<Text> {
+  List.filled_by(reply.int_at("{list}.size"), at => reply.text_at("{list}.{at}.{field}"))
+}

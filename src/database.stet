@@ -45,5 +45,23 @@ pub Migrations is db.Schema {
         create index lineage_by_ancestor on lineage (ancestor_id, image_id)
         """,
     ),
+    db.step(
+      "create_trace",
+      """
+        create table trace (
+          image_id bigint not null references image,
+          path text collate "C" not null,
+          edition text collate "C" not null,
+          fate text not null check (fate in ('visible', 'buried', 'replaced')),
+          was text check (was in ('visible', 'buried', 'replaced')),
+          origin_image bigint not null,
+          origin_layer integer not null,
+          origin_path text not null,
+          placed_image bigint not null,
+          placed_layer integer not null,
+          primary key (image_id, path, edition));
+        create index trace_by_edition on trace (edition, image_id)
+        """,
+    ),
   ]
 }

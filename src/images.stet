@@ -8,11 +8,15 @@ import server/owned
 import server/row_ids { Id }
 import server/verbs { Verbs }
 import ./access { Images }
+import ./contents { Fate }
+import ./paths { FilePath }
+import ./traces { ShownFile }
 
 pub fn add_routes(edit router: http.Router<Text>) {
   router.read("GET /images", list_images)
   router.query("GET /images/:id", show_image)
   router.read("GET /images/:id/layers/:number", show_layer)
+  router.query("GET /images/:id/files", list_files)
 }
 
 pub data Image is Json, Row {
@@ -50,4 +54,18 @@ fn show_layer(_: SignedIn<Text>, id: Int, number: Int) -> http.Response {
     "select submitted from {access.layers()} where image_id = {id} and number = {number}"
   )
   http.json(200, error.found(submitted))
+}
+
+data FileFilter is http.Query { under: FilePath = "/", fate: Fate = :visible }
+
+fn list_files(
+  _: SignedIn<Text>,
+  edit tx: Tx,
+  id: Int,
+  filter: FileFilter,
+  paging: owned.Wanted<1000>,
+) -> Page<ShownFile> {
+  _ = get(edit tx, id)
+  rows = traces.within(traces.of_image(id), filter.under).where("fate = {filter.fate}")
+  traces.page(edit tx, rows, paging.page())
 }

@@ -3,7 +3,7 @@ import keys { FakeKeys }
 import server/db { Schema }
 import server/scenarios { anonymous }
 import server/test_db
-import ./client { add_image, add_team, admin, admin_token, hide, put, submit }
+import ./client { add_image, add_team, admin, admin_token, column, digest, hide, put, submit }
 
 with scenarios
 
@@ -78,5 +78,32 @@ test "a retry doesn't add an image twice, even if a reply is lost" {
     _ = simulate(only: [:lost_reply], () => submit(os, "base", none, [[put("/a", "x")]]))
     expect submit(os, "base", none, [[put("/a", "x")]]).status() == 201
     expect os.get("/images").int_at("items.size") == 1
+  })
+}
+
+// ## Contents
+
+test "an image's files are its parents', with its own layers on top" {
+  with_server(() => {
+    os = add_team("os")
+    old_files =
+      ["/etc/a", "/lib/b", "/lib/deep/c", "/lib.conf", "/lib0"].map(path => put(path, "old"))
+    base = add_image(os, "base", none, [old_files])
+    middle = add_image(os, "middle", base, [[hide("/lib")], [put("/etc/a", "new")]])
+    app = add_image(os, "app", middle, [[put("/lib/d", "new")]])
+
+    files = os.get("/images/{app}/files")
+    expect column(files, "path") == ["/etc/a", "/lib.conf", "/lib/d", "/lib0"]
+    expect files.text_at("items.0.edition") == digest("new")
+    expect files.json_at("items.0.origin") == `{"image":2,"layer":2,"path":"/etc/a"}`
+    expect column(os.get("/images/{app}/files?fate=buried"), "path") == ["/lib/b", "/lib/deep/c"]
+    expect column(os.get("/images/{app}/files?fate=replaced"), "edition") == [digest("old")]
+
+    // Its children have changed nothing in the base.
+    expect column(os.get("/images/{base}/files?under=/lib"), "path") == ["/lib/b", "/lib/deep/c"]
+    expect column(os.get("/images/{base}/files?under=/lib/b"), "path") == ["/lib/b"]
+    after = os.get("/images/{base}/files?limit=3").text_at("next")
+    expect column(os.get("/images/{base}/files?after={after}"), "path") == ["/lib/deep/c", "/lib0"]
+    expect os.get("/images/99/files").status() == 404
   })
 }

@@ -8,8 +8,10 @@ import server/row
 import server/verbs { Verbs }
 import ./access
 import ./changes { Change }
+import ./contents { Contents }
 import ./images { Image }
 import ./layers { Layer, LayerId }
+import ./traces
 
 // The most that an image may have, with those that it inherits.
 const max_layers = 500
@@ -24,17 +26,22 @@ type NewLayers = List<NewLayer> where 1 <= it.size <= max_layers, "must have 1 t
 
 data NewLayer is Json { note: Note? = none, changes: List<Change> }
 data NewImage is Json { name: Name, parent: Int? = none, layers: NewLayers }
-data LayerRow is Row { image_id: Int, number: Int, submitted: Text }
 
 fn submit(caller: SignedIn<Text>, edit tx: Tx, new: NewImage) -> Created<Image> {
   id = add_image(edit tx, caller, new)
-  var rows = List<LayerRow>()
+  var added = List<Layer>()
   for at, layer in new.layers {
-    _ = to_layer(LayerId { image: id, layer: at + 1 }, layer.changes)
-    rows.push(LayerRow { image_id: id, number: at + 1, submitted: json.encode(layer) })
+    added.push(to_layer(LayerId { image: id, layer: at + 1 }, layer.changes))
   }
 
-  _ = tx.insert_all(access.new_layers(), rows)
+  inherited = if new.parent is some(parent) {
+    traces.load(edit tx, parent)
+  } else {
+    Contents.empty()
+  }
+
+  traces.save(edit tx, id, inherited.with_layers(added).differences_from(inherited))
+  save_layers(edit tx, id, new.layers)
   Created(images.get(edit tx, id))
 }
 
@@ -73,6 +80,18 @@ fn to_layer(id: LayerId, listed: [Change]) -> Layer {
     field = "layers[{id.layer - 1}].changes[{refused.change}]"
     fail refusal(field, "{refused.problem.message}", "{refused.problem}")
   }
+}
+
+data LayerRow is Row { image_id: Int, number: Int, submitted: Text }
+
+fn save_layers(edit tx: Tx, image_id: Int, new: [NewLayer]) {
+  rows = List.filled_by(new.size, at => LayerRow {
+    image_id,
+    number: at + 1,
+    submitted: json.encode(new[at]),
+  })
+
+  _ = tx.insert_all(access.new_layers(), rows)
 }
 
 fn refusal(field: Str, reason: error.Sentence, code: error.Sentence) -> error.Error {
