@@ -29,6 +29,10 @@ pub fn put(path: Str, text: Str) -> Text {
 
 pub fn hide(path: Str) -> Text { json.object().text("op", "hide").text("path", path).finish() }
 
+pub fn copy_from(image: Int, from: Str, to: Str) -> Text {
+  json.object().text("op", "copy").int("image", image).text("from", from).text("to", to).finish()
+}
+
 // Each of `layers` is a list of changes.
 pub fn submit(team: TestClient, name: Str, parent: Int?, layers: [List<Text>]) -> Reply {
   listed = layers.map(changes => "\{\"changes\":[{changes.join(",")}]}").join(",")

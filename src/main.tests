@@ -3,7 +3,9 @@ import keys { FakeKeys }
 import server/db { Schema }
 import server/scenarios { anonymous }
 import server/test_db
-import ./client { add_image, add_team, admin, admin_token, column, digest, hide, put, submit }
+import ./client {
+  add_image, add_team, admin, admin_token, column, copy_from, digest, hide, put, submit,
+}
 
 with scenarios
 
@@ -105,5 +107,30 @@ test "an image's files are its parents', with its own layers on top" {
     after = os.get("/images/{base}/files?limit=3").text_at("next")
     expect column(os.get("/images/{base}/files?after={after}"), "path") == ["/lib/deep/c", "/lib0"]
     expect os.get("/images/99/files").status() == 404
+  })
+}
+
+test "a file keeps its origin through copies of copies, and only what's visible is copied" {
+  with_server(() => {
+    os = add_team("os")
+    base = add_image(os, "base", none, [
+      [],
+      [put("/lib/ssl", "bad"), put("/lib/z", "z"), put("/lib64/y", "y")],
+    ])
+    slim = add_image(os, "slim", base, [[hide("/lib/z")]])
+    tools = add_image(os, "tools", none, [[copy_from(slim, "/lib", "/opt/lib")]])
+    app = add_image(os, "app", none, [[copy_from(tools, "/opt/lib/ssl", "/tls.so")]])
+
+    expect column(os.get("/images/{tools}/files"), "path") == ["/opt/lib/ssl"]
+    files = os.get("/images/{app}/files")
+    expect column(files, "path") == ["/tls.so"] and column(files, "edition") == [digest("bad")]
+    expect files.json_at("items.0.origin") == `{"image":1,"layer":2,"path":"/lib/ssl"}`
+    expect files.json_at("items.0.placed_by") == `{"image":4,"layer":1}`
+
+    // The next id would be the image's own.
+    for (image, from) in [(app + 1, "/"), (slim, "/lib/z"), (slim, "/li"), (99, "/")] {
+      expect submit(os, "a", none, [[copy_from(image, from, "/x")]]).text_at("code")
+        == "nothing_to_copy"
+    }
   })
 }

@@ -34,3 +34,13 @@ pub fn directories_of(path: Str) -> List<Text> {
 
   directories
 }
+
+// Returns where `path` ends up if `from`, which is that path or a directory above it, moves to
+// `to`.
+pub fn moved(path: Str, from: Str, to: Str) -> Text {
+  require path.starts_with(from)
+
+  if path == from { return to }
+  below = if from == "/" { path } else { path[from.size..] }
+  if to == "/" { below } else { to + below }
+}

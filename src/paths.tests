@@ -11,3 +11,11 @@ test "a path's length and depth are limited" {
 expect directories_of("/").is_empty()
 expect directories_of("/a") == ["/"]
 expect directories_of("/é/lib/x") == ["/", "/é", "/é/lib"]
+
+test moved {
+  "/a/b", "/a/b", "/c"   => "/c"
+  "/a/b/c", "/a", "/x/y" => "/x/y/b/c"
+  "/a/b", "/a", "/"      => "/b"
+  "/a/b", "/", "/x"      => "/x/a/b"
+  "/a/b", "/", "/"       => "/a/b"
+}

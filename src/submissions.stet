@@ -7,7 +7,7 @@ import server/http { Created, SignedIn }
 import server/row
 import server/verbs { Verbs }
 import ./access
-import ./changes { Change }
+import ./changes { Change, Sources }
 import ./contents { Contents }
 import ./images { Image }
 import ./layers { Layer, LayerId }
@@ -28,10 +28,12 @@ data NewLayer is Json { note: Note? = none, changes: List<Change> }
 data NewImage is Json { name: Name, parent: Int? = none, layers: NewLayers }
 
 fn submit(caller: SignedIn<Text>, edit tx: Tx, new: NewImage) -> Created<Image> {
+  // These are read first, so that an image's id is above those of all that it's built from.
+  sources = load_sources(edit tx, new.layers)
   id = add_image(edit tx, caller, new)
   var added = List<Layer>()
   for at, layer in new.layers {
-    added.push(to_layer(LayerId { image: id, layer: at + 1 }, layer.changes))
+    added.push(to_layer(LayerId { image: id, layer: at + 1 }, layer.changes, sources))
   }
 
   inherited = if new.parent is some(parent) {
@@ -43,6 +45,19 @@ fn submit(caller: SignedIn<Text>, edit tx: Tx, new: NewImage) -> Created<Image> 
   traces.save(edit tx, id, inherited.with_layers(added).differences_from(inherited))
   save_layers(edit tx, id, new.layers)
   Created(images.get(edit tx, id))
+}
+
+fn load_sources(edit tx: Tx, new: [NewLayer]) -> Sources {
+  var sources: Sources = Map()
+  for layer in new {
+    for change in layer.changes {
+      if change is :copy_from(copied) and not sources.has(copied.source()) {
+        sources[copied.source()] = traces.visible_within(edit tx, copied.image, copied.from)
+      }
+    }
+  }
+
+  sources
 }
 
 // Adds the image's own row and its lineage, and returns its id.
@@ -75,8 +90,8 @@ fn inherited_depth(edit tx: Tx, parent: Int?) -> u16 {
     else fail refusal("parent", "isn't an image", "unknown_image")
 }
 
-fn to_layer(id: LayerId, listed: [Change]) -> Layer {
-  changes.to_layer(id, listed) catch refused {
+fn to_layer(id: LayerId, listed: [Change], sources: Sources) -> Layer {
+  changes.to_layer(id, listed, sources) catch refused {
     field = "layers[{id.layer - 1}].changes[{refused.change}]"
     fail refusal(field, "{refused.problem.message}", "{refused.problem}")
   }

@@ -81,6 +81,12 @@ pub fn load(edit tx: Tx, image_id: Int) -> Contents {
   loaded
 }
 
+// Returns the files that are visible in an image, at `path` or beneath it.
+pub fn visible_within(edit tx: Tx, image_id: Int, path: Str) -> Map<Text, File> {
+  rows = tx.all<TraceRow>("select * from {within(of_image(image_id), path)} where fate = 'visible'")
+  Map.of(rows, row => (copy row.path, row.file()))
+}
+
 // ## Showing
 
 pub data ShownFile is Json {
