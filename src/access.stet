@@ -116,3 +116,33 @@ Traces is tables.Shared {
 pub fn traces() -> sql.Rows<Traces> { Traces.rows().read_only() }
 
 pub fn new_traces() -> sql.Writable<Traces, sql.Everyone> { Traces.rows() }
+
+// ## Flags
+
+pub type Flags {}
+
+pub data Flag is Json, Row {
+  id: Id<Flags>,
+  file: Text,
+  editions: List<Text>,
+  reason: Text,
+  raised_at: Moment,
+  withdrawn_at: Moment?,
+}
+
+Flags is tables.Unowned {
+  name = "flag"
+  Public = Flag
+  fixed = ["file", "editions", "reason", "raised_at"]
+}
+
+pub Flags is row_ids.Table {
+  Key = Int
+  fn column() -> row_ids.Column { Flags.whole().ids_in("id") }
+}
+
+pub fn flags() -> sql.Rows<Flag> { Flags.readable() }
+
+pub fn editable_flags(maintainer: Staff<Text>) -> sql.Writable<Flags, sql.Everyone> {
+  Flags.whole().for_staff(maintainer)
+}

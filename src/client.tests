@@ -50,3 +50,11 @@ pub fn add_image(team: TestClient, name: Str, parent: Int?, layers: [List<Text>]
 pub fn column(reply: Reply, field: Str, list: Str = "items") -> List<Text> {
   List.filled_by(reply.int_at("{list}.size"), at => reply.text_at("{list}.{at}.{field}"))
 }
+
+// Flags the editions that hold each of these texts.
+pub fn raise_flag(caller: TestClient, texts: [Str]) -> Reply {
+  body = json.object().text("file", "libssl").text("reason", "It leaks keys.")
+  caller.post("/flags", body.put("editions", texts.map(digest)).finish())
+}
+
+pub fn add_flag(texts: [Str]) -> Int { raise_flag(admin(), texts).int_at("id") }

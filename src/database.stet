@@ -63,5 +63,17 @@ pub Migrations is db.Schema {
         create index trace_by_edition on trace (edition, image_id)
         """,
     ),
+    db.step(
+      "create_flag",
+      """
+        create table flag (
+          id bigserial primary key,
+          file text not null,
+          editions text[] not null,
+          reason text not null,
+          raised_at timestamptz not null default now(),
+          withdrawn_at timestamptz)
+        """,
+    ),
   ]
 }

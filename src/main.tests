@@ -1,10 +1,11 @@
 // These tests run the real server beside an empty database, on a simulated network and clock.
 import keys { FakeKeys }
 import server/db { Schema }
-import server/scenarios { anonymous }
+import server/scenarios { anonymous, wait }
 import server/test_db
 import ./client {
-  add_image, add_team, admin, admin_token, column, copy_from, digest, hide, put, submit,
+  add_account, add_image, add_team, admin, admin_token, column, copy_from, digest, hide, put,
+  raise_flag, submit,
 }
 
 with scenarios
@@ -132,5 +133,25 @@ test "a file keeps its origin through copies of copies, and only what's visible 
       expect submit(os, "a", none, [[copy_from(image, from, "/x")]]).text_at("code")
         == "nothing_to_copy"
     }
+  })
+}
+
+// ## Flags
+
+test "only maintainers raise and withdraw flags" {
+  with_server(() => {
+    (web, runtime) = (add_team("web"), add_account("runtime", "maintainer"))
+    expect raise_flag(web, ["bad"]).status() == 403
+    expect raise_flag(runtime, []).status() == 400
+
+    id = raise_flag(runtime, ["bad", "worse", "bad"]).int_at("id")
+    expect web.get("/flags").int_at("items.0.editions.size") == 2
+    expect web.post("/flags/{id}/withdraw", "").status() == 403
+    expect not web.get("/flags/{id}").contains("withdrawn_at")
+
+    withdrawn_at = runtime.post("/flags/{id}/withdraw", "").text_at("withdrawn_at")
+    wait(1m)
+    expect runtime.post("/flags/{id}/withdraw", "").text_at("withdrawn_at") == withdrawn_at
+    expect runtime.post("/flags/99/withdraw", "").status() == 404
   })
 }
