@@ -12,6 +12,7 @@ import server/http
 import ./access { Role }
 import ./accounts
 import ./database
+import ./reports
 import ./flags
 import ./submissions
 import ./images
@@ -21,6 +22,7 @@ fn add_routes(edit router: http.Router<Text>) {
   images.add_routes(edit router)
   submissions.add_routes(edit router)
   flags.add_routes(edit router)
+  reports.add_routes(edit router)
   router.health("/healthz", () => true)
 }
 

@@ -4,8 +4,8 @@ import server/db { Schema }
 import server/scenarios { anonymous, wait }
 import server/test_db
 import ./client {
-  add_account, add_image, add_team, admin, admin_token, column, copy_from, digest, hide, put,
-  raise_flag, submit,
+  add_account, add_flag, add_image, add_team, admin, admin_token, column, copy_from, digest, hide,
+  put, raise_flag, submit,
 }
 
 with scenarios
@@ -153,5 +153,31 @@ test "only maintainers raise and withdraw flags" {
     wait(1m)
     expect runtime.post("/flags/{id}/withdraw", "").text_at("withdrawn_at") == withdrawn_at
     expect runtime.post("/flags/99/withdraw", "").status() == 404
+  })
+}
+
+// ## Clearance
+
+test "an image isn't cleared while a flagged file is visible, under any name" {
+  with_server(() => {
+    os = add_team("os")
+    base = add_image(os, "base", none, [[put("/lib/ssl", "bad")]])
+    renamed = add_image(os, "renamed", base, [[copy_from(base, "/lib/ssl", "/tls"), hide("/lib")]])
+    expect os.get("/images/{renamed}/clearance").body == `{"cleared":true,"flags":[]}`
+
+    flag = add_flag(["bad"])
+    vendored = add_image(os, "vendored", none, [[put("/vendor/crypto", "bad")]])
+    slim = add_image(os, "slim", base, [[hide("/lib")]])
+    for image in [base, renamed, vendored] {
+      expect os.get("/images/{image}/clearance").body
+        == `{"cleared":false,"flags":[{"flag":1,"status":"visible"}]}`
+    }
+
+    expect os.get("/images/{slim}/clearance").body
+      == `{"cleared":true,"flags":[{"flag":1,"status":"buried"}]}`
+    expect os.get("/images/99/clearance").status() == 404
+
+    expect admin().post("/flags/{flag}/withdraw", "").status() == 200
+    expect os.get("/images/{base}/clearance").body == `{"cleared":true,"flags":[]}`
   })
 }
