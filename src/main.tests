@@ -181,3 +181,32 @@ test "an image isn't cleared while a flagged file is visible, under any name" {
     expect os.get("/images/{base}/clearance").body == `{"cleared":true,"flags":[]}`
   })
 }
+
+// ## Reports
+
+test "a flag's report says where the file is visible, buried or replaced, and who introduced it" {
+  with_server(() => {
+    (os, web) = (add_team("os"), add_team("web"))
+    base = add_image(os, "base", none, [[put("/bin/sh", "sh")], [put("/lib/ssl", "bad")]])
+    slim = add_image(os, "slim", base, [[hide("/lib")]])
+    _ = add_image(os, "patched", slim, [[put("/lib/ssl", "good")]])
+    flag = add_flag(["bad", "worse"])
+    _ = add_image(web, "app", base, [[put("/lib/ssl", "worse")]])
+    back = add_image(web, "back", slim, [[copy_from(base, "/lib/ssl", "/tls")]])
+    _ = add_image(web, "unrelated", none, [[copy_from(base, "/bin", "/bin")]])
+
+    report = web.get("/flags/{flag}/images")
+    expect column(report, "image.name") == ["base", "slim", "patched", "app", "back"]
+    expect column(report, "status") == ["visible", "buried", "replaced", "visible", "visible"]
+    expect report.json_at("items.3.counts") == `{"visible":1,"buried":0,"replaced":1}`
+    expect report.int_at("items.4.files.size") == 1
+    expect report.json_at("items.4.files.0.origin") == `{"image":1,"layer":2,"path":"/lib/ssl"}`
+
+    exposed = "/flags/{flag}/images?status=visible&limit=2"
+    expect column(web.get("{exposed}&after={web.get(exposed).text_at("next")}"), "image.name")
+      == ["back"]
+    expect column(web.get("{exposed}&owner=os"), "image.name") == ["base"]
+    expect column(web.get("/flags/{flag}/images/{back}/files"), "fate") == ["buried", "visible"]
+    expect web.get(each("/flags/9/images", "/flags/{flag}/images/99/files")).status() == 404
+  })
+}

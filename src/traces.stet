@@ -64,6 +64,10 @@ pub fn of_image(image_id: Int) -> sql.Rows<TraceRow> {
     """
 }
 
+pub fn of_editions(image_id: Int, editions: [Text]) -> sql.Rows<TraceRow> {
+  of_image(image_id).where("edition = any({editions}::text[])")
+}
+
 // Keeps the traces that are at `path`, or beneath it.
 pub fn within(take rows: sql.Rows<TraceRow>, path: Str) -> sql.Rows<TraceRow> {
   if path == "/" { return rows }
@@ -85,6 +89,33 @@ pub fn load(edit tx: Tx, image_id: Int) -> Contents {
 pub fn visible_within(edit tx: Tx, image_id: Int, path: Str) -> Map<Text, File> {
   rows = tx.all<TraceRow>("select * from {within(of_image(image_id), path)} where fate = 'visible'")
   Map.of(rows, row => (copy row.path, row.file()))
+}
+
+// ## Counting
+
+// `status` is the worst fate that the image has a count for.
+pub data Tally is Row { image_id: Int, status: Fate, visible: Int, buried: Int, replaced: Int }
+
+// Counts the traces of these editions by their fates, in every image that has any. Each saved row
+// adds one to its fate, and takes one from the fate that it had in the parent. So an image's counts
+// are sums over its lineage, and a base's rows are read once, however many images are built on it.
+pub fn tallies(editions: [Text]) -> sql.Rows<Tally> {
+  """
+    select *,
+      case when visible > 0 then 'visible' when buried > 0 then 'buried' else 'replaced' end as status
+    from (
+      select lineage.image_id,
+        sum(visible)::bigint as visible, sum(buried)::bigint as buried, sum(replaced)::bigint as replaced
+      from (
+        select image_id,
+          count(*) filter (where fate = 'visible') - count(*) filter (where was = 'visible') as visible,
+          count(*) filter (where fate = 'buried') - count(*) filter (where was = 'buried') as buried,
+          count(*) filter (where fate = 'replaced') - count(*) filter (where was = 'replaced') as replaced
+        from {access.traces()} where edition = any({editions}::text[]) group by image_id
+      ) step join {access.lineage()} on lineage.ancestor_id = step.image_id
+      group by lineage.image_id
+    ) total
+    """
 }
 
 // ## Showing
