@@ -9,5 +9,5 @@ limits src/main.stet
   only src/access may use server/tables
   only src/submissions may use src/access.own_images, src/access.new_layers, src/access.new_lineage
   only src/traces may use src/access.new_traces
-  only src/submissions may use src/traces.save
+  only src/submissions may use src/access.new_dependencies, src/traces.save
   nobody may use db.unchecked

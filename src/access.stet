@@ -106,6 +106,18 @@ pub fn lineage() -> sql.Rows<Lineage> { Lineage.rows().read_only() }
 
 pub fn new_lineage() -> sql.Writable<Lineage, sql.Everyone> { Lineage.rows() }
 
+// Pairs each image with those that it's built from directly: its parent, and those it copies from.
+pub type Dependencies {}
+
+Dependencies is tables.Shared {
+  name = "dependency"
+  fixed = ["image_id", "source_id"]
+}
+
+pub fn dependencies() -> sql.Rows<Dependencies> { Dependencies.rows().read_only() }
+
+pub fn new_dependencies() -> sql.Writable<Dependencies, sql.Everyone> { Dependencies.rows() }
+
 pub type Traces {}
 
 Traces is tables.Shared {

@@ -75,5 +75,14 @@ pub Migrations is db.Schema {
           withdrawn_at timestamptz)
         """,
     ),
+    db.step(
+      "create_dependency",
+      """
+        create table dependency (
+          image_id bigint not null references image,
+          source_id bigint not null references image check (source_id < image_id),
+          primary key (image_id, source_id))
+        """,
+    ),
   ]
 }

@@ -210,3 +210,30 @@ test "a flag's report says where the file is visible, buried or replaced, and wh
     expect web.get(each("/flags/9/images", "/flags/{flag}/images/99/files")).status() == 404
   })
 }
+
+test "owners rebuild after the images that theirs are built from, until none is exposed" {
+  with_server(() => {
+    (os, web) = (add_team("os"), add_team("web"))
+    base = add_image(os, "base", none, [[put("/lib/ssl", "bad")]])
+    slim = add_image(os, "slim", base, [[hide("/lib")]])
+    builder = add_image(web, "builder", base, [[put("/bin/cc", "cc")]])
+    _ = add_image(web, "app", slim, [[copy_from(builder, "/lib/ssl", "/tls")]])
+    _ = add_image(web, "vendored", none, [[put("/ssl", "bad")]])
+    path = "/flags/{add_flag(["bad"])}/rebuild-order"
+
+    order = web.get(path)
+    expect column(order, "image.name", "steps") == ["base", "vendored", "builder", "app"]
+    expect column(order, "image.owner", "steps") == ["os", "web", "web", "web"]
+    expect column(order, "wave", "steps") == ["1", "1", "2", "3"]
+    expect column(order, "introduces_fault", "steps") == ["true", "true", "false", "false"]
+    expect order.json_at("steps.3.after") == "[{builder}]"
+
+    // Another team's image of the same name isn't a rebuild.
+    _ = add_image(web, "base", none, [[put("/lib/ssl", "good")]])
+    expect web.get(path).body == order.body
+
+    _ = add_image(os, "base", none, [[put("/lib/ssl", "good")]])
+    expect column(web.get(path), "image.name", "steps") == ["builder", "vendored", "app"]
+    expect web.get("/images/{base}/clearance").json_at("cleared") == "false"
+  })
+}

@@ -10,12 +10,14 @@ import ./clearance { Clearance, FlagTerms, Sighting }
 import ./contents { Fate }
 import ./flags
 import ./images { Image }
+import ./rebuilds { Exposed }
 import ./traces { ShownFile }
 
 pub fn add_routes(edit router: http.Router<Text>) {
   router.query("GET /images/:id/clearance", show_clearance)
   router.query("GET /flags/:id/images", list_findings)
   router.query("GET /flags/:id/images/:image/files", list_flagged_files)
+  router.query("GET /flags/:id/rebuild-order", show_rebuild_order)
 }
 
 // ## One image's clearance
@@ -81,4 +83,56 @@ fn list_flagged_files(
   editions = flags.get(edit tx, id).editions
   _ = images.get(edit tx, image)
   traces.page(edit tx, traces.of_editions(image, editions), paging.page())
+}
+
+// ## One flag's rebuild order
+
+// If `introduces_fault` is true, a new base won't be enough, as the image's own layers add the
+// file.
+data Step is Json { wave: Int, image: Image, after: List<Int>, introduces_fault: Bool }
+data RebuildOrder is Json { steps: List<Step> }
+
+data ExposedRow is Row {
+  image: Image,
+  newest_build: Int,
+  built_from: List<Int>,
+  introduces_fault: Bool,
+}
+
+fn show_rebuild_order(_: SignedIn<Text>, edit tx: Tx, id: Int) -> RebuildOrder {
+  rows = exposed_images(edit tx, flags.get(edit tx, id).editions)
+  turns = rebuilds.plan(rows.map(row => Exposed {
+    id: row.image.id.value,
+    newest_build: row.newest_build,
+    built_from: row.built_from,
+  }))
+
+  var steps = List<Step>()
+  for ExposedRow { image, introduces_fault, .. } in take rows {
+    if turns.get(image.id.value) is some(turn) {
+      steps.push(Step { wave: turn.wave, image, after: turn.after, introduces_fault })
+    }
+  }
+
+  steps.sort_by_int(step => step.wave)
+  RebuildOrder { steps }
+}
+
+fn exposed_images(edit tx: Tx, editions: [Text]) -> List<ExposedRow> {
+  tx.all<ExposedRow>("""
+    select shown.*, newest.id as newest_build,
+      array(select source_id from {access.dependencies()} where dependency.image_id = image.id order by 1)
+        as built_from,
+      image.id in (select origin_image from {access.traces()}
+        where edition = any({editions}::text[]) and fate = 'visible' and origin_image = trace.image_id)
+        as introduces_fault
+    from {traces.tallies(editions)} tally
+      join {access.images()} on image.id = tally.image_id
+      join {images.all()} shown on shown.id = image.id
+      cross join lateral (select build.id from {access.images()} build
+        where build.owner_id = image.owner_id and build.name = image.name
+        order by build.id desc limit 1) newest
+    where status = 'visible'
+    order by image.id
+    """)
 }

@@ -44,6 +44,7 @@ fn submit(caller: SignedIn<Text>, edit tx: Tx, new: NewImage) -> Created<Image> 
 
   traces.save(edit tx, id, inherited.with_layers(added).differences_from(inherited))
   save_layers(edit tx, id, new.layers)
+  save_dependencies(edit tx, id, new.parent, sources)
   Created(images.get(edit tx, id))
 }
 
@@ -107,6 +108,17 @@ fn save_layers(edit tx: Tx, image_id: Int, new: [NewLayer]) {
   })
 
   _ = tx.insert_all(access.new_layers(), rows)
+}
+
+data Dependency is Row { image_id: Int, source_id: Int }
+
+fn save_dependencies(edit tx: Tx, image_id: Int, parent: Int?, sources: Sources) {
+  var ids = Set.of(sources.map((source, _) => source.image))
+  if parent is some(id) { ids.add(id) }
+  _ = tx.insert_all(
+    access.new_dependencies(),
+    ids.map(source_id => Dependency { image_id, source_id }),
+  )
 }
 
 fn refusal(field: Str, reason: error.Sentence, code: error.Sentence) -> error.Error {

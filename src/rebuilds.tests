@@ -1,0 +1,19 @@
+fn image(id: Int, built_from: [Int] = [], newest_build: Int? = none) -> Exposed {
+  Exposed { id, newest_build: newest_build else id, built_from }
+}
+
+fn waves(exposed: [Exposed]) -> List<(Int, Int)> {
+  plan(exposed).map((id, turn) => (id, turn.wave))
+}
+
+test "an image waits for the last of the exposed images that it's built from" {
+  expect waves([]).is_empty()
+  expect waves([image(1), image(2, [1]), image(3, [1]), image(5, [2, 1, 4]), image(6, [4])])
+    == [(1, 1), (2, 2), (3, 2), (5, 3), (6, 1)]
+  expect plan([image(1), image(3, [1, 2])]).get(3) == Turn { wave: 2, after: [1] }
+}
+
+test "only a rebuild that no longer exposes the fault releases those who wait" {
+  expect waves([image(1, newest_build: 3), image(2, [1])]) == [(2, 1)]
+  expect waves([image(1, newest_build: 3), image(2, [1]), image(3)]) == [(1, 1), (2, 2), (3, 1)]
+}
