@@ -1,12 +1,14 @@
 // These tests run the real server beside an empty database, on a simulated network and clock.
 import keys { FakeKeys }
+import random
 import server/db { Schema }
-import server/scenarios { anonymous, wait }
+import server/scenarios { TestClient, anonymous, wait }
 import server/test_db
 import ./client {
   add_account, add_flag, add_image, add_team, admin, admin_token, column, copy_from, digest, hide,
   put, raise_flag, submit,
 }
+import ./model { Build, Edit, Names }
 
 with scenarios
 
@@ -235,5 +237,105 @@ test "owners rebuild after the images that theirs are built from, until none is 
     _ = add_image(os, "base", none, [[put("/lib/ssl", "good")]])
     expect column(web.get(path), "image.name", "steps") == ["builder", "vendored", "app"]
     expect web.get("/images/{base}/clearance").json_at("cleared") == "false"
+  })
+}
+
+// ## Against a plain model
+
+// There are few names, so that paths often meet. Each starts with "a", to catch a wrong prefix.
+fn some_path(edit rng: random.Rng) -> Names {
+  names = ["a", "a.", "a0"]
+  List.filled_by([0, 1, 1, 1, 2, 2, 2, 2, 2, 3, 3, 3][rng.below(12)], _ => copy names[rng.below(3)])
+}
+
+fn some_edit(edit rng: random.Rng, builds: [Build]) -> Edit {
+  kind = rng.below(10)
+  if kind < 2 { return :hide(some_path(edit rng)) }
+  if kind < 4 and rng.choice(builds) is some(source) {
+    from = rng.choice(source.files)?.path else some_path(edit rng)
+    return :copy_from(source.id, from.first_items(rng.below(4)), some_path(edit rng))
+  }
+
+  :put(some_path(edit rng), ["good", "bad", "worse"][rng.below(3)])
+}
+
+// Submits random images, and returns those that were accepted.
+fn submit_random_images(team: TestClient, seed: u64) -> List<Build> {
+  var rng = random.new(seed), world = Map<Int, Build>()
+  for _ in 0..16 {
+    builds = world.values()
+    parent = if rng.below(5) == 0 { none } else { rng.choice(builds.last_items(3))?.id }
+    stack = List.filled_by(
+      1 + rng.below(3),
+      _ => List.filled_by(rng.below(3), _ => some_edit(edit rng, builds)),
+    )
+    name = "image {rng.below(10)}"
+    reply = submit(team, name, parent, stack.map(edits => edits.map(model.to_json)))
+    id = if reply.status() == 201 { reply.int_at("id") } else { 0 }
+    built = model.build(world, id, name, parent, stack)
+    expect reply.status() == if built is none { 422 } else { 201 }
+    if built is some(build) { world[id] = build }
+  }
+
+  world.values()
+}
+
+fn expect_same_files(team: TestClient, build: Build) {
+  for fate in ["visible", "buried", "replaced"] {
+    expected = build.fates().filter(((_, its_fate)) => its_fate == fate).map(((file, _)) => {
+      (model.spelled(file.path), digest(file.text), copy file.origin, file.placed_by)
+    })
+
+    listed = team.get("/images/{build.id}/files?fate={fate}")
+    expect expected.sorted() == List.filled_by(listed.int_at("items.size"), at => {
+      item = "items.{at}"
+      origin = (
+        listed.int_at("{item}.origin.image"),
+        listed.int_at("{item}.origin.layer"),
+        listed.text_at("{item}.origin.path"),
+      )
+      placed_by = (listed.int_at("{item}.placed_by.image"), listed.int_at("{item}.placed_by.layer"))
+      (listed.text_at("{item}.path"), listed.text_at("{item}.edition"), origin, placed_by)
+    })
+  }
+}
+
+fn expect_same_reports(team: TestClient, builds: [Build], flag: Int, texts: [Text]) {
+  report = team.get("/flags/{flag}/images")
+  affected = builds.filter(build => build.status(texts) is not none)
+  expect column(report, "image.id") == affected.map(build => "{build.id}")
+  expect column(report, "status") == affected.filter_map(build => build.status(texts))
+  for fate in ["visible", "buried", "replaced"] {
+    expect column(report, "counts.{fate}") == affected.map(build => "{build.count(texts, fate)}")
+  }
+
+  order = team.get("/flags/{flag}/rebuild-order")
+  var at = 0
+  for wave, ids in model.waves(builds, texts) {
+    for build in builds.filter(build => ids.has(build.id)) {
+      introduces = build.files.any(file => texts.has(file.text) and file.origin.0 == build.id)
+      expect order.int_at("steps.{at}.image.id") == build.id
+      expect order.int_at("steps.{at}.wave") == wave + 1
+      expect order.json_at("steps.{at}.introduces_fault") == "{introduces}"
+      at += 1
+    }
+  }
+
+  expect order.int_at("steps.size") == at
+}
+
+test "the server agrees with a plain model" (seed: u64) {
+  set_time_limit(2m)
+  with_server(() => {
+    (team, early_flag) = (add_team("os"), add_flag(["bad"]))
+    builds = submit_random_images(team, seed)
+    for build in builds {
+      expect_same_files(team, build)
+      cleared = team.get("/images/{build.id}/clearance").json_at("cleared")
+      expect cleared == "{not build.exposes(["bad"])}"
+    }
+
+    expect_same_reports(team, builds, early_flag, ["bad"])
+    expect_same_reports(team, builds, add_flag(["bad", "worse"]), ["bad", "worse"])
   })
 }

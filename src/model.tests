@@ -1,0 +1,128 @@
+// A slow, plain version of the service, written from the spec. It shares no code with the real one.
+// Each image holds all of its files, a path is a list of names, and layers apply from the bottom
+// up.
+import ./client
+
+pub type Names = List<Text>
+
+pub type Edit =
+  | put(path: Names, text: Text)
+  | hide(path: Names)
+  | copy_from(image: Int, from: Names, to: Names)
+
+// `origin` is an image, a layer and a path, and `placed_by` an image and a layer.
+pub data Entry { path: Names, text: Text, origin: (Int, Int, Text), placed_by: (Int, Int) }
+
+// `history` has every file that any of its layers has written, including its parents'.
+pub data Build {
+  id: Int,
+  name: Text,
+  files: List<Entry> = [],
+  history: List<Entry> = [],
+  built_from: List<Int> = [],
+}
+
+pub fn spelled(path: Names) -> Text { "/" + path.join("/") }
+
+pub fn to_json(change: Edit) -> Text {
+  match change {
+    :put(path, text) => client.put(spelled(path), text)
+    :hide(path) => client.hide(spelled(path))
+    :copy_from(image, from, to) => client.copy_from(image, spelled(from), spelled(to))
+  }
+}
+
+fn is_within(path: Names, top: Names) -> Bool { path.first_items(top.size) == top }
+
+fn clash(a: Entry, b: Entry) -> Bool { is_within(a.path, b.path) or is_within(b.path, a.path) }
+
+// Returns none if the image has to be refused.
+pub fn build(
+  world: Map<Int, Build>,
+  id: Int,
+  name: Str,
+  parent: Int?,
+  stack: [List<Edit>],
+) -> Build? {
+  var made = Build { id, name }
+  if parent is some(base) {
+    made = Build { ..try world.get(base), id, name, built_from: [base] }
+  }
+
+  for at, edits in stack {
+    var written = List<Entry>()
+    for change in edits {
+      if change is :hide(path) { made.files.retain(file => not is_within(file.path, path)) }
+      if change is :copy_from(image, _, _) { made.built_from.push_unique(image) }
+      for file in try entries_of(world, change, (id, at + 1)) {
+        if file.path.is_empty() or written.any(other => clash(file, other)) { return none }
+        written.push(file)
+      }
+    }
+
+    made.files.retain(file => not written.any(new => clash(file, new)))
+    made.files.extend(written)
+    made.history.extend(written)
+  }
+
+  made
+}
+
+fn entries_of(world: Map<Int, Build>, change: Edit, layer: (Int, Int)) -> List<Entry>? {
+  match change {
+    :put(path, text) => [
+      Entry { path, text, origin: (layer.0, layer.1, spelled(path)), placed_by: layer },
+    ]
+    :hide(_) => List<Entry>()
+    :copy_from(image, from, to) => {
+      found = (try world.get(image)).files.filter(file => is_within(file.path, from))
+      if found.is_empty() { return none }
+      found.map(file => Entry { ..file, path: to + file.path[from.size..], placed_by: layer })
+    }
+  }
+}
+
+// The last file with each text at each path, and its fate.
+pub fn Build.fates(self) -> List<(Entry, Text)> {
+  var last = List<Entry>()
+  for file in @history {
+    last.retain(other => other.path != file.path or other.text != file.text)
+    last.push(file)
+  }
+
+  last.map(file => (copy file, @fate(file)))
+}
+
+fn Build.fate(self, file: Entry) -> Text {
+  if @files.has(file) { return "visible" }
+  if @files.any(other => other.path == file.path) { "replaced" } else { "buried" }
+}
+
+pub fn Build.count(self, texts: [Text], fate: Str) -> Int {
+  @fates().count(((file, its_fate)) => texts.has(file.text) and its_fate == fate)
+}
+
+pub fn Build.status(self, texts: [Text]) -> Text? {
+  fates: List<Text> = ["visible", "buried", "replaced"]
+  fates.first_where(fate => @count(texts, fate) > 0)
+}
+
+pub fn Build.exposes(self, texts: [Text]) -> Bool { @files.any(file => texts.has(file.text)) }
+
+// Returns the ids of each wave: all the images that are left, apart from those that have to wait.
+pub fn waves(builds: [Build], texts: [Text]) -> List<List<Int>> {
+  var left = builds.filter(each => {
+    each.exposes(texts)
+      and builds.last_where(other => other.name == each.name)?.exposes(texts) == true
+  })
+
+  var done = List<List<Int>>()
+  while not left.is_empty() {
+    ready =
+      left.filter(each => not left.any(other => each.built_from.has(other.id))).map(each => each.id)
+    left.retain(each => not ready.has(each.id))
+    done.push(ready)
+  }
+
+  done
+}
