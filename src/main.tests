@@ -1,8 +1,10 @@
 // These tests run the real server beside an empty database, on a simulated network and clock.
 import keys { FakeKeys }
 import random
+import tasks
+import server/access_test { Customer }
 import server/db { Schema }
-import server/scenarios { TestClient, anonymous, wait }
+import server/scenarios { TestClient, anonymous, kill, start, wait }
 import server/test_db
 import ./client {
   add_account, add_flag, add_image, add_team, admin, admin_token, column, copy_from, digest, hide,
@@ -238,6 +240,78 @@ test "owners rebuild after the images that theirs are built from, until none is 
     expect column(web.get(path), "image.name", "steps") == ["builder", "vendored", "app"]
     expect web.get("/images/{base}/clearance").json_at("cleared") == "false"
   })
+}
+
+// ## Races and failures
+
+test "a flag misses no image that's submitted at the same time" {
+  with_server(() => {
+    teams = [add_team("os"), add_team("web")]
+    base = add_image(teams[0], "base", none, [[put("/lib/ssl", "bad")]])
+    statuses = simulate(only: [], () => tasks.map_index(4, at => match at {
+      0 => submit(teams[0], "child", base, [[put("/a", "a")]]).status()
+      1 => submit(teams[1], "copy", none, [[copy_from(base, "/lib", "/opt")]]).status()
+      2 => submit(teams[0], "slim", base, [[hide("/lib")]]).status()
+      else => raise_flag(admin(), ["bad"]).status()
+    }))
+
+    expect statuses == [201, 201, 201, 201]
+    exposed = teams[0].get("/flags/1/images?status=visible")
+    expect column(exposed, "image.name").sorted() == ["base", "child", "copy"]
+    expect column(teams[0].get("/flags/1/images?status=buried"), "image.name") == ["slim"]
+  })
+}
+
+test "an image is saved whole or not at all, whatever fails" {
+  set_time_limit(5m)
+  with_server(() => {
+    (os, flag) = (add_team("os"), add_flag(["bad"]))
+    base = add_image(os, "base", none, [[put("/lib/ssl", "bad")]])
+    reply =
+      simulate(() => submit(os, "app", base, [[copy_from(base, "/lib", "/opt")], [hide("/lib")]]))
+    kill()
+    start([])
+
+    saved = column(os.get("/images?name=app"), "id")
+    if reply.end is :status(201) { expect saved.size == 1 }
+    expect os.get("/flags/{flag}/rebuild-order").int_at("steps.size") == 1 + saved.size
+    for id in saved {
+      expect column(os.get("/flags/{flag}/images/{id}/files"), "fate") == ["buried", "visible"]
+      expect os.get("/images/{id}/layers/2").status() == 200
+      expect os.get("/flags/{flag}/rebuild-order").json_at("steps.1.after") == "[{base}]"
+    }
+  })
+}
+
+// ## Roles
+
+fn set_up_team(name: Str) -> Customer {
+  (team, maintainer) = (add_team(name), add_account("{name}'s maintainer", "maintainer"))
+  base = add_image(team, "{name}'s base", none, [[put("/lib/{name}", name)]])
+  app = add_image(team, "{name}'s app", base, [[copy_from(base, "/lib", "/opt")]])
+  flag = raise_flag(maintainer, [name]).int_at("id")
+  _ = team.get("/images/{app}/layers/1")
+  _ = team.get("/flags/{flag}/images/{app}/files")
+  Customer {
+    people: [maintainer, team],
+    never_changes: [
+      ([team], "select * from flag"),
+      ([team], "select id, name, role, token_hash::text from account"),
+      (
+        [team],
+        "select * from image where owner_id <> (select id from account where name = {name})",
+      ),
+      ([maintainer, team], "select * from image where id <= {app}"),
+      ([maintainer, team], "select * from trace where image_id <= {app}"),
+    ],
+    refused: [(team, "POST /flags/*"), (team, "POST /accounts/*")],
+  }
+}
+
+// This finds each route by itself, including any that's added later.
+test "no route lets a team touch flags, accounts or others' images, or anyone change an image" {
+  set_time_limit(5m)
+  access_test.run(with_server, set_up_team, [:shared("/*")], read_rows: test_db.rows)
 }
 
 // ## Against a plain model
