@@ -34,6 +34,10 @@ pub fn CopyFrom.source(self) -> Source { Source { image: @image, path: @from } }
 // The visible files at or beneath each source, by their paths there.
 pub type Sources = Map<Source, Map<Text, File>>
 
+pub fn CopyFrom.files(self, sources: Sources) -> read Map<Text, File> {
+  sources.get(@source()) else panic("every copy's source has been looked up")
+}
+
 pub table Problem | message: Literal {
   written_twice   | "writes a path that this layer has already written"
   beneath_file    | "writes beneath a file of the same layer"
@@ -74,7 +78,7 @@ fn Draft.put(edit self, at: Int, put: Put) {
 }
 
 fn Draft.copy_in(edit self, at: Int, copied: CopyFrom, sources: Sources) {
-  files = sources.get(copied.source()) else panic("every copy's source has been looked up")
+  files = copied.files(sources)
   if files.is_empty() { fail @refusal(at, :nothing_to_copy) }
   for path, file in files {
     destination = paths.moved(path, copied.from, copied.to)

@@ -79,6 +79,17 @@ test "an image has at most 500 layers, with those that it inherits" {
   })
 }
 
+test "a submission copies from at most 1000 places" {
+  set_time_limit(2m)
+  with_server(() => {
+    os = add_team("os")
+    base = add_image(os, "base", none, [List.filled_by(1001, n => put("/{n}", "x"))])
+    copies = List.filled_by(1001, n => copy_from(base, "/{n}", "/{n}"))
+    expect submit(os, "a", none, [copies]).text_at("code") == "too_large"
+    expect submit(os, "a", none, [copy copies[1..]]).status() == 201
+  })
+}
+
 test "a retry doesn't add an image twice, even if a reply is lost" {
   with_server(() => {
     os = add_team("os").with_header("idempotency-key", "k")

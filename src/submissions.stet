@@ -11,13 +11,20 @@ import ./changes { Change, Sources }
 import ./contents { Contents }
 import ./images { Image }
 import ./layers { Layer, LayerId }
+import ./sizes { Footprint, max_files, max_path_megabytes }
 import ./traces
 
 // The most that an image may have, with those that it inherits.
 const max_layers = 500
 
+// Each source takes a statement to read.
+const max_sources = 1000
+
+// The largest image takes seconds, so it gets more than the usual time and memory.
+const options = http.Options { max_body: 32 << 20, cpu: 20s, time_limit: 3m, memory: 2 << 30 }
+
 pub fn add_routes(edit router: http.Router<Text>) {
-  router.with(http.Options { max_body: 32 << 20 }, large => large.change("POST /images", submit))
+  router.with(options, large => large.change("POST /images", submit))
 }
 
 type Name = Text where 1 <= it.char_count() <= 255
@@ -42,19 +49,26 @@ fn submit(caller: SignedIn<Text>, edit tx: Tx, new: NewImage) -> Created<Image> 
     Contents.empty()
   }
 
-  traces.save(edit tx, id, inherited.with_layers(added).differences_from(inherited))
+  built = inherited.with_layers(added)
+  check_size(sizes.footprint_of(built))
+  traces.save(edit tx, id, built.differences_from(inherited))
   save_layers(edit tx, id, new.layers)
   save_dependencies(edit tx, id, new.parent, sources)
   Created(images.get(edit tx, id))
 }
 
+// Stops as soon as the layers are known to write too much.
 fn load_sources(edit tx: Tx, new: [NewLayer]) -> Sources {
-  var sources: Sources = Map()
+  var sources: Sources = Map(), written = Footprint {}
   for layer in new {
     for change in layer.changes {
       if change is :copy_from(copied) and not sources.has(copied.source()) {
+        if sources.size == max_sources { fail too_large("copy from over {max_sources} places") }
         sources[copied.source()] = traces.visible_within(edit tx, copied.image, copied.from)
       }
+
+      written.add_change(change, sources)
+      check_size(written)
     }
   }
 
@@ -65,7 +79,7 @@ fn load_sources(edit tx: Tx, new: [NewLayer]) -> Sources {
 fn add_image(edit tx: Tx, caller: SignedIn<Text>, new: NewImage) -> Int {
   depth = inherited_depth(edit tx, new.parent) + new.layers.size
   if depth > max_layers {
-    fail refusal("layers", "would make more than {max_layers} with the parent's", "too_large")
+    fail too_large("would make over {max_layers} with the parent's")
   }
 
   id = row.required(tx.execute_one<Int>("""
@@ -120,6 +134,14 @@ fn save_dependencies(edit tx: Tx, image_id: Int, parent: Int?, sources: Sources)
     ids.map(source_id => Dependency { image_id, source_id }),
   )
 }
+
+fn check_size(footprint: Footprint) {
+  if footprint.is_too_large() {
+    fail too_large("would make over {max_files} files, or {max_path_megabytes} MiB of paths")
+  }
+}
+
+fn too_large(reason: error.Sentence) -> error.Error { refusal("layers", reason, "too_large") }
 
 fn refusal(field: Str, reason: error.Sentence, code: error.Sentence) -> error.Error {
   error.with_field(error.new(422, reason, code), field)

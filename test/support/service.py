@@ -1,0 +1,81 @@
+"""Starts the built program for a script, and calls it as the admin."""
+import contextlib
+import hashlib
+import json
+import os
+import secrets
+import subprocess
+import time
+import urllib.error
+import urllib.request
+
+
+def digest(text):
+    return "sha256:" + hashlib.sha256(text.encode()).hexdigest()
+
+
+def put(path, text):
+    return {"op": "put", "path": path, "edition": digest(text)}
+
+
+def hide(path):
+    return {"op": "hide", "path": path}
+
+
+def copy(image, source, destination):
+    return {"op": "copy", "image": image, "from": source, "to": destination}
+
+
+class Service:
+    def __init__(self, token):
+        self.headers = {"authorization": f"Bearer {token}", "content-type": "application/json"}
+
+    def call(self, path, body, status):
+        data = None if body is None else json.dumps(body, separators=(",", ":")).encode()
+        request = urllib.request.Request(os.environ["URL"] + path, data, self.headers)
+        started = time.monotonic()
+        try:
+            reply = urllib.request.urlopen(request, timeout=300)
+        except urllib.error.HTTPError as refusal:
+            reply = refusal
+        text = reply.read()
+        if (seconds := time.monotonic() - started) > 0.2:
+            print(f"{seconds:6.1f} s  {request.get_method()} {path}", flush=True)
+        assert reply.status == status, (path, reply.status, text[:300])
+        return json.loads(text)
+
+    def get(self, path):
+        return self.call(path, None, 200)
+
+    def submit(self, name, parent, layers, status):
+        listed = [{"changes": changes} for changes in layers]
+        return self.call("/images", {"name": name, "parent": parent, "layers": listed}, status)
+
+    def add_image(self, name, parent, layers):
+        return self.submit(name, parent, layers, 201)["id"]
+
+    def add_flag(self, texts):
+        flag = {"file": "libssl", "reason": "It leaks keys.", "editions": list(map(digest, texts))}
+        return self.call("/flags", flag, 201)["id"]
+
+
+@contextlib.contextmanager
+def running():
+    token = secrets.token_hex(16)
+    server = subprocess.Popen([os.environ["PROGRAM"]], env={**os.environ, "ADMIN_TOKEN": token})
+    try:
+        wait_until_ready(server)
+        yield Service(token)
+    finally:
+        server.terminate()
+        server.wait()
+
+
+def wait_until_ready(server):
+    deadline = time.monotonic() + 60
+    while True:
+        try:
+            return urllib.request.urlopen(os.environ["URL"] + "/healthz").close()
+        except OSError:
+            assert server.poll() is None and time.monotonic() < deadline, "the server didn't start"
+            time.sleep(0.1)
