@@ -47,7 +47,7 @@ pub table Problem | message: Literal {
 }
 
 // `change` is a position in the layer's list, from 0.
-pub data Refused { layer: LayerId, change: Int, problem: Problem }
+pub data Refused { change: Int, problem: Problem }
 
 // Changes that contradict each other are refused, so their order never matters.
 pub fn to_layer(id: LayerId, changes: [Change], sources: Sources) -> Layer {
@@ -62,7 +62,7 @@ pub fn to_layer(id: LayerId, changes: [Change], sources: Sources) -> Layer {
 
   for path, at in draft.written_by {
     if directories_of(path).any(directory => draft.layer.files.has(directory)) {
-      fail draft.refusal(at, :beneath_file)
+      fail Refused { change: at, problem: :beneath_file }
     }
   }
 
@@ -79,21 +79,17 @@ fn Draft.put(edit self, at: Int, put: Put) {
 
 fn Draft.copy_in(edit self, at: Int, copied: CopyFrom, sources: Sources) {
   files = copied.files(sources)
-  if files.is_empty() { fail @refusal(at, :nothing_to_copy) }
+  if files.is_empty() { fail Refused { change: at, problem: :nothing_to_copy } }
   for path, file in files {
     destination = paths.moved(path, copied.from, copied.to)
-    if not paths.is_valid(destination) { fail @refusal(at, :path_too_long) }
+    if not paths.is_valid(destination) { fail Refused { change: at, problem: :path_too_long } }
     @write(at, destination, File { edition: file.edition, origin: file.origin, placed_by: @id })
   }
 }
 
 fn Draft.write(edit self, at: Int, path: Text, take file: File) {
-  if path == "/" { fail @refusal(at, :file_at_root) }
-  if @layer.files.has(path) { fail @refusal(at, :written_twice) }
+  if path == "/" { fail Refused { change: at, problem: :file_at_root } }
+  if @layer.files.has(path) { fail Refused { change: at, problem: :written_twice } }
   @layer.files[path] = file
   @written_by[path] = at
-}
-
-fn Draft.refusal(self, at: Int, problem: Problem) -> Refused {
-  Refused { layer: @id, change: at, problem }
 }

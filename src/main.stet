@@ -41,8 +41,8 @@ fn main() {
   // Check the settings first, since a migration can't be undone.
   http_config.validate(host)
 
-  // A submission only reads images that can't change, so it needs no locks. If transactions were
-  // serializable, two that read large parents would keep aborting each other.
+  // A submission only reads images that can't change, so it needs no locks on them. If transactions
+  // were serializable, a conflict would throw away seconds of inserts.
   var opened = db.open_from_settings(db.all_read_committed())
   opened.migrate<database.Migrations>()
 

@@ -28,6 +28,13 @@ fn TraceRow.file(self) -> File {
 
 // ## Saving
 
+// Stands for a new image's own id, which it only gets when it's saved. Real ids begin at 1.
+pub const unsaved_image = 0
+
+fn saved_id(image: Int, new_id: Int) -> Int {
+  if image == unsaved_image { new_id } else { image }
+}
+
 data SavedTrace is Row { image_id: Int, trace: TraceRow, was: Fate? }
 
 pub fn save(edit tx: Tx, image_id: Int, differences: Map<Place, Difference>) {
@@ -37,10 +44,10 @@ pub fn save(edit tx: Tx, image_id: Int, differences: Map<Place, Difference>) {
       path: place.path,
       edition: place.edition,
       fate: difference.trace.fate,
-      origin_image: file.origin.image,
+      origin_image: saved_id(file.origin.image, image_id),
       origin_layer: file.origin.layer,
       origin_path: file.origin.path,
-      placed_image: file.placed_by.image,
+      placed_image: saved_id(file.placed_by.image, image_id),
       placed_layer: file.placed_by.layer,
     }
 
@@ -76,9 +83,9 @@ pub fn within(take rows: sql.Rows<TraceRow>, path: Str) -> sql.Rows<TraceRow> {
   rows.where("(path = {path} or path > {path} || '/' and path < {path} || '0')")
 }
 
-pub fn load(edit tx: Tx, image_id: Int) -> Contents {
+pub fn load(image_id: Int) -> Contents {
   var loaded = Contents.empty()
-  for row in tx.all<TraceRow>("select * from {of_image(image_id)}") {
+  for row in db.all<TraceRow>("select * from {of_image(image_id)}") {
     loaded.restore(row.path, Trace { file: row.file(), fate: row.fate })
   }
 
@@ -86,8 +93,8 @@ pub fn load(edit tx: Tx, image_id: Int) -> Contents {
 }
 
 // Returns the files that are visible in an image, at `path` or beneath it.
-pub fn visible_within(edit tx: Tx, image_id: Int, path: Str) -> Map<Text, File> {
-  rows = tx.all<TraceRow>("select * from {within(of_image(image_id), path)} where fate = 'visible'")
+pub fn visible_within(image_id: Int, path: Str) -> Map<Text, File> {
+  rows = db.all<TraceRow>("select * from {within(of_image(image_id), path)} where fate = 'visible'")
   Map.of(rows, row => (copy row.path, row.file()))
 }
 

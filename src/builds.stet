@@ -1,0 +1,112 @@
+// Works out a new image's contents, before any of it is saved. That can take seconds, so it's done
+// outside a transaction. It only reads other images, which never change.
+import cores
+import error
+import json { Json }
+import server/db
+import ./access
+import ./changes { Change, Sources }
+import ./contents { Contents, Difference, Place }
+import ./layers { Layer, LayerId }
+import ./sizes { Footprint, max_files, max_path_megabytes }
+import ./traces
+
+// The most that an image may have, with those that it inherits.
+const max_layers = 500
+
+// Each source takes a statement to read.
+const max_sources = 1000
+
+type Name = Text where 1 <= it.char_count() <= 255
+type Note = Text where it.char_count() <= 10_000
+type NewLayers = List<NewLayer> where 1 <= it.size <= max_layers, "must have 1 to 500 layers"
+
+pub data NewLayer is Json { note: Note? = none, changes: List<Change> }
+pub data NewImage is Json { name: Name, parent: Int? = none, layers: NewLayers }
+
+// An image that's ready to be saved.
+pub data Build {
+  name: Text,
+  parent: Int?,
+  depth: Int,             // Its layers, with those that it inherits.
+  submitted: List<Text>,  // Each of its own layers, as JSON.
+  built_from: Set<Int>,   // Its parent, and the images that it copies from.
+  differences: Map<Place, Difference>,
+}
+
+// Fails with 422 if the image can't be built.
+pub fn prepare(new: NewImage) -> Build {
+  depth = inherited_depth(new.parent) + new.layers.size
+  if depth > max_layers {
+    fail too_large("would make over {max_layers} with the parent's")
+  }
+
+  sources = load_sources(new.layers)
+  inherited = if new.parent is some(parent) { traces.load(parent) } else { Contents.empty() }
+  var built_from = Set.of(sources.map((source, _) => source.image))
+  if new.parent is some(parent) { built_from.add(parent) }
+
+  // On this core, it would hold up other requests.
+  build = cores.compute(() => Build {
+    name: new.name,
+    parent: new.parent,
+    depth,
+    submitted: new.layers.map(layer => json.encode(layer)),
+    built_from,
+    differences: apply_layers(new.layers, inherited, sources),
+  })
+
+  build else fail error.unavailable("there's too much work to do")
+}
+
+fn inherited_depth(parent: Int?) -> u16 {
+  id = parent else return 0
+  db.one<u16>("select depth from {access.images()} where id = {id}")
+    else fail refusal("parent", "isn't an image", "unknown_image")
+}
+
+// Stops as soon as the layers are known to write too much.
+fn load_sources(new: [NewLayer]) -> Sources {
+  var sources: Sources = Map(), written = Footprint {}
+  for layer in new {
+    for change in layer.changes {
+      if change is :copy_from(copied) and not sources.has(copied.source()) {
+        if sources.size == max_sources { fail too_large("copy from over {max_sources} places") }
+        sources[copied.source()] = traces.visible_within(copied.image, copied.from)
+      }
+
+      written.add_change(change, sources)
+      check_size(written)
+    }
+  }
+
+  sources
+}
+
+// Returns how the new image's contents differ from its parent's.
+fn apply_layers(new: [NewLayer], inherited: Contents, sources: Sources) -> Map<Place, Difference> {
+  var added = List<Layer>()
+  for at, layer in new {
+    id = LayerId { image: traces.unsaved_image, layer: at + 1 }
+    added.push(changes.to_layer(id, layer.changes, sources) catch refused {
+      field = "layers[{at}].changes[{refused.change}]"
+      fail refusal(field, "{refused.problem.message}", "{refused.problem}")
+    })
+  }
+
+  built = inherited.with_layers(added)
+  check_size(sizes.footprint_of(built))
+  built.differences_from(inherited)
+}
+
+fn check_size(footprint: Footprint) {
+  if footprint.is_too_large() {
+    fail too_large("would make over {max_files} files, or {max_path_megabytes} MiB of paths")
+  }
+}
+
+fn too_large(reason: error.Sentence) -> error.Error { refusal("layers", reason, "too_large") }
+
+fn refusal(field: Str, reason: error.Sentence, code: error.Sentence) -> error.Error {
+  error.with_field(error.new(422, reason, code), field)
+}
