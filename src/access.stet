@@ -62,6 +62,16 @@ pub fn editable_accounts(maintainer: Staff<Text>) -> sql.Writable<Accounts, sql.
   Accounts.whole().for_staff(maintainer)
 }
 
+// How much each account has stored.
+pub type Usage {}
+
+Usage is tables.OfMember {
+  name = "usage"
+  member_column = "account_id"
+}
+
+pub fn own_usage(caller: SignedIn<Text>) -> sql.Writable<Usage> { Usage.writable(caller.owner()) }
+
 // ## Images
 // Every account may read every image. These tables are only ever added to, by a submission.
 

@@ -84,5 +84,11 @@ pub Migrations is db.Schema {
           primary key (image_id, source_id))
         """,
     ),
+    db.step(
+      "create_usage",
+      """
+        create table usage (account_id bigint primary key references account, bytes bigint not null)
+        """,
+    ),
   ]
 }

@@ -12,6 +12,7 @@ import server/http
 import ./access { Role }
 import ./accounts
 import ./database
+import ./quota
 import ./reports
 import ./flags
 import ./submissions
@@ -36,6 +37,7 @@ fn main() {
     fail config.invalid("ADMIN_TOKEN", "it's under 16 bytes, so it could be guessed")
   }
 
+  account_quota = quota.from_settings()
   http_config = http.Config { max_body: 65_536, staff_role: Int(Role.maintainer) }
 
   // Check the settings first, since a migration can't be undone.
@@ -50,7 +52,7 @@ fn main() {
   // connections. Each has its own copy of anything that's created inside this call
   // (`stet doc SERVICE.cores`).
   cores.each(config.core_count(port), _ => {
-    with Db = opened {
+    with Db = opened, settings.Given = settings.give(account_quota) {
       http.serve(
         host,
         port,

@@ -273,6 +273,19 @@ test "a flag misses no image that's submitted at the same time" {
   })
 }
 
+test "submissions at the same time can't pass a team's quota together" {
+  test_db.run(main, database.Migrations.steps, settings: ["QUOTA_MB=1"], () => {
+    (os, web) = (add_team("os"), add_team("web"))
+    over_half = List.filled_by(180, n => put("/{n}/{"x".repeat(1000)}", "x"))
+    statuses = tasks.map_index(3, _ => submit(os, "large", none, [over_half]).status())
+    expect statuses.sorted() == [201, 403, 403]
+    expect submit(os, "large", none, [over_half]).text_at("code") == "over_quota"
+    expect submit(os, "small", none, [[put("/a", "x")]]).status() == 201
+    expect submit(web, "large", none, [over_half]).status() == 201
+    expect os.get("/images").int_at("items.size") == 3
+  })
+}
+
 test "an image is saved whole or not at all, whatever fails" {
   set_time_limit(5m)
   with_server(() => {

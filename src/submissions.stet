@@ -7,6 +7,7 @@ import server/verbs { Verbs }
 import ./access
 import ./builds { Build, NewImage }
 import ./images { Image }
+import ./quota
 import ./traces
 
 // The largest image takes seconds, so it gets more than the usual time and memory.
@@ -22,6 +23,7 @@ fn prepare(_: SignedIn<Text>, take _key: http.CallKey, new: NewImage) -> Build {
 
 // All that the image is built from has already been saved, so its id is above theirs.
 fn save(caller: SignedIn<Text>, edit tx: Tx, build: Build) -> Created<Image> {
+  quota.charge(edit tx, caller, build)
   id = row.required(tx.execute_one<Int>("""
     insert into {access.own_images(caller)} (owner_id, name, parent_id, layers, depth)
     values (
