@@ -1,7 +1,7 @@
 // The lists of changes that teams submit, and the layers that they make.
 import json { Json }
 import ./layers { File, Layer, LayerId, Origin }
-import ./paths { FilePath, directories_of }
+import ./paths { FilePath, destination_of, directories_of }
 
 // Only one spelling is allowed, so that the same bytes can't get past a flag under another.
 pub type Edition = Text where is_digest(it), "must be sha256: and 64 lower-case hex digits"
@@ -49,10 +49,81 @@ pub table Problem | message: Literal {
 // `change` is a position in the layer's list, from 0.
 pub data Refused { change: Int, problem: Problem }
 
+// A file that's put originates in that layer.
+spec fn is_put(file: File, put: Put, id: LayerId) -> Bool {
+  file.edition == put.edition
+    and file.placed_by == id
+    and file.origin == Origin { image: id.image, layer: id.layer, path: put.path }
+}
+
+// A copied file keeps its edition and its origin under any new name.
+spec fn is_copy(file: File, original: File, id: LayerId) -> Bool {
+  file.edition == original.edition and file.origin == original.origin and file.placed_by == id
+}
+
+spec fn is_carried_out(
+  change: Change,
+  id: LayerId,
+  sources: Sources,
+  files: Map<Text, File>,
+) -> Bool {
+  match change {
+    :put(put) => files.get(put.path) is some(file) and is_put(file, put, id)
+    :hide(_) => true
+    :copy_from(copied) => sources.get(copied.source()) is some(originals)
+      and every path, original in originals {
+        any destination, file in files {
+          destination.bytes == destination_of(path, copied.from, copied.to)
+            and is_copy(file, original, id)
+        }
+      }
+  }
+}
+
+spec fn writes(change: Change, id: LayerId, sources: Sources, path: Text, file: File) -> Bool {
+  match change {
+    :put(put) => path == put.path and is_put(file, put, id)
+    :hide(_) => false
+    :copy_from(copied) => sources.get(copied.source()) is some(originals)
+      and any from, original in originals {
+        path.bytes == destination_of(from, copied.from, copied.to) and is_copy(file, original, id)
+      }
+  }
+}
+
 // Changes that contradict each other are refused, so their order never matters.
 pub fn to_layer(id: LayerId, changes: [Change], sources: Sources) -> Layer {
+  // No file is lost, and none is made up.
+  claim if succeeds {
+    every change in changes { is_carried_out(change, id, sources, result.files) }
+  }
+
+  claim if succeeds {
+    every path, file in result.files {
+      any change in changes { writes(change, id, sources, path, file) }
+    }
+  }
+
+  claim if succeeds {
+    every path: Text {
+      result.hidden.has(path)
+        == any change in changes { change is :hide(hide) and hide.path == path }
+    }
+  }
+
   var draft = Draft { id }
   for at, change in changes {
+    invariant draft.id == id
+    invariant every done in changes[..at] { is_carried_out(done, id, sources, draft.layer.files) }
+    invariant every path, file in draft.layer.files {
+      any done in changes[..at] { writes(done, id, sources, path, file) }
+    }
+
+    invariant every path: Text {
+      draft.layer.hidden.has(path)
+        == any done in changes[..at] { done is :hide(hide) and hide.path == path }
+    }
+
     match change {
       :put(put) => draft.put(at, put)
       :hide(hide) => draft.layer.hidden.add(hide.path)
@@ -72,15 +143,45 @@ pub fn to_layer(id: LayerId, changes: [Change], sources: Sources) -> Layer {
 // `written_by` has the position of the change that wrote each path.
 type Draft { id: LayerId, layer: Layer = Layer {}, written_by: Map<Text, Int> = Map() }
 
+spec fn Draft.keeps(self, before: Draft) -> Bool {
+  @id == before.id
+    and identical(@layer.hidden, before.layer.hidden)
+    and every path, file in before.layer.files { @layer.files.get(path) == file }
+}
+
+// It has all that it had before, and what the change writes, and nothing else.
+spec fn Draft.carries_on(self, before: Draft, change: Change, sources: Sources) -> Bool {
+  @keeps(before)
+    and is_carried_out(change, @id, sources, @layer.files)
+    and every path, file in @layer.files {
+      before.layer.files.has(path) or writes(change, @id, sources, path, file)
+    }
+}
+
 fn Draft.put(edit self, at: Int, put: Put) {
+  claim if succeeds { @carries_on(old self, :put(put), Map()) }
+
   origin = Origin { image: @id.image, layer: @id.layer, path: put.path }
   @write(at, put.path, File { edition: put.edition, origin, placed_by: @id })
 }
 
 fn Draft.copy_in(edit self, at: Int, copied: CopyFrom, sources: Sources) {
+  claim if succeeds { @carries_on(old self, :copy_from(copied), sources) }
+
   files = copied.files(sources)
   if files.is_empty() { fail Refused { change: at, problem: :nothing_to_copy } }
   for path, file in files {
+    invariant @keeps(old self)
+    invariant every done, original in files {
+      _rest.has(done) or any to, made in @layer.files {
+        to.bytes == destination_of(done, copied.from, copied.to) and is_copy(made, original, @id)
+      }
+    }
+
+    invariant every to, made in @layer.files {
+      (old @layer.files).has(to) or writes(:copy_from(copied), @id, sources, to, made)
+    }
+
     destination = paths.moved(path, copied.from, copied.to)
     if not paths.is_valid(destination) { fail Refused { change: at, problem: :path_too_long } }
     @write(at, destination, File { edition: file.edition, origin: file.origin, placed_by: @id })

@@ -22,7 +22,12 @@ pub fn judge(flags: [FlagTerms], sightings: [Sighting]) -> Clearance {
 
   seen = Set.of(sightings)
   var standings = List<Standing>()
-  for flag in flags {
+  for at, flag in flags {
+    invariant (any each in standings { each.status is :visible }) == any done in flags[..at] {
+      not done.is_withdrawn
+        and any edition in done.editions { seen.has(Sighting { edition, fate: :visible }) }
+    }
+
     if not flag.is_withdrawn and worst_fate(flag.editions, seen) is some(status) {
       standings.push(Standing { flag: flag.id, status })
     }
@@ -32,6 +37,9 @@ pub fn judge(flags: [FlagTerms], sightings: [Sighting]) -> Clearance {
 }
 
 fn worst_fate(editions: [Text], seen: Set<Sighting>) -> Fate? {
+  claim (result == :visible)
+    == any edition in editions { seen.has(Sighting { edition, fate: :visible }) }
+
   for fate in [Fate.visible, :buried, :replaced] {
     if editions.any(edition => seen.has(Sighting { edition, fate })) { return fate }
   }

@@ -91,3 +91,10 @@ pub fn Contents.differences_from(self, parent: Contents) -> Map<Place, Differenc
 
   differences
 }
+
+// A visible file is never missed, or passed off as buried or replaced.
+pub proof fn visible_files_are_traced(image: Contents) {
+  claim every path, file in image.visible {
+    image.trace(Place { path, edition: file.edition }) == Trace { file, fate: :visible }
+  }
+}

@@ -141,3 +141,14 @@ fn Mask.add(edit self, layer: Layer, written: Set<Text>) {
     @directories.extend(directories_of(path).filter(directory => written.has(directory)))
   }
 }
+
+// Hiding a directory takes away everything beneath it, and leaves every other file as it was.
+pub proof fn hiding_is_exact(stack: [Layer], top: Layer, directory: Text, path: Text) {
+  require top.files.is_empty()
+  require top.hidden.has(directory), every hidden in top.hidden { hidden == directory }
+  claim file_at(stack + [top], path)
+    == if path == directory or is_beneath(path, directory) { none } else { file_at(stack, path) }
+
+  prove (stack + [top])[..stack.size] == stack and (stack + [top]).last() == top
+  prove mentions(top, path) == (path == directory or is_beneath(path, directory))
+}

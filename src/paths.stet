@@ -35,10 +35,19 @@ pub fn directories_of(path: Str) -> List<Text> {
   directories
 }
 
-// Returns where `path` ends up if `from`, which is that path or a directory above it, moves to
-// `to`.
+// Where `path` ends up if `from`, which is that path or a directory above it, moves to `to`.
+pub spec fn destination_of(path: Str, from: Str, to: Str) -> [u8] {
+  if path.size <= from.size { return to.bytes }
+  without_root(to) + path.bytes[without_root(from).size..]
+}
+
+spec fn without_root(directory: Str) -> [u8] {
+  if directory == "/" { [] } else { directory.bytes }
+}
+
 pub fn moved(path: Str, from: Str, to: Str) -> Text {
   require path.starts_with(from)
+  claim result.bytes == destination_of(path, from, to)
 
   if path == from { return to }
   below = if from == "/" { path } else { path[from.size..] }

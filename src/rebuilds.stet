@@ -16,16 +16,59 @@ pub fn plan(exposed: [Exposed]) -> Map<Int, Turn> {
     every source in image.built_from { source < image.id }
   }
 
+  // Exactly the images that still have to be rebuilt get a turn.
+  claim every id: Int {
+    result.has(id) == any image in exposed {
+      image.id == id and any build in exposed { build.id == image.newest_build }
+    }
+  }
+
+  // Nobody rebuilds before, or along with, an image that theirs is built from.
+  claim every image in exposed {
+    if result.get(image.id) is some(turn) { is_late_enough(turn, image, result) }
+  }
+
+  // Nobody is kept waiting for nothing.
+  claim every image in exposed {
+    if result.get(image.id) is some(turn) { is_not_delayed(turn, image, result) }
+  }
+
   exposed_ids = Set.of(exposed.map(image => image.id))
   var turns = Map<Int, Turn>()
-  for image in exposed {
+  for at, image in exposed {
+    invariant every id: Int {
+      turns.has(id)
+        == any done in exposed[..at] { done.id == id and exposed_ids.has(done.newest_build) }
+    }
+
+    invariant every done in exposed[..at] {
+      if turns.get(done.id) is some(turn) {
+        is_late_enough(turn, done, turns) and is_not_delayed(turn, done, turns)
+      }
+    }
+
+    prove every done in exposed[..at] { done.id < image.id }
     if exposed_ids.has(image.newest_build) { turns[image.id] = earliest_turn(image, turns) }
   }
 
   turns
 }
 
+spec fn is_late_enough(turn: Turn, image: Exposed, turns: Map<Int, Turn>) -> Bool {
+  every source in image.built_from {
+    if turns.get(source) is some(earlier) { earlier.wave < turn.wave and turn.after.has(source) }
+  }
+}
+
+spec fn is_not_delayed(turn: Turn, image: Exposed, turns: Map<Int, Turn>) -> Bool {
+  turn.wave == 1 or any source in image.built_from {
+    turns.get(source) is some(earlier) and earlier.wave + 1 == turn.wave
+  }
+}
+
 fn earliest_turn(image: Exposed, turns: Map<Int, Turn>) -> Turn {
+  claim is_late_enough(result, image, turns) and is_not_delayed(result, image, turns)
+
   var turn = Turn { wave: 1, after: [] }
   for source in image.built_from {
     earlier = turns.get(source) else continue
