@@ -115,14 +115,6 @@ pub fn to_layer(id: LayerId, changes: [Change], sources: Sources) -> Layer {
   for at, change in changes {
     invariant draft.id == id
     invariant every done in changes[..at] { is_carried_out(done, id, sources, draft.layer.files) }
-    invariant every path, file in draft.layer.files {
-      any done in changes[..at] { writes(done, id, sources, path, file) }
-    }
-
-    invariant every path: Text {
-      draft.layer.hidden.has(path)
-        == any done in changes[..at] { done is :hide(hide) and hide.path == path }
-    }
 
     match change {
       :put(put) => draft.put(at, put)

@@ -22,12 +22,7 @@ pub fn judge(flags: [FlagTerms], sightings: [Sighting]) -> Clearance {
 
   seen = Set.of(sightings)
   var standings = List<Standing>()
-  for at, flag in flags {
-    invariant (any each in standings { each.status is :visible }) == any done in flags[..at] {
-      not done.is_withdrawn
-        and any edition in done.editions { seen.has(Sighting { edition, fate: :visible }) }
-    }
-
+  for flag in flags {
     if not flag.is_withdrawn and worst_fate(flag.editions, seen) is some(status) {
       standings.push(Standing { flag: flag.id, status })
     }

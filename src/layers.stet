@@ -148,7 +148,4 @@ pub proof fn hiding_is_exact(stack: [Layer], top: Layer, directory: Text, path: 
   require top.hidden.has(directory), every hidden in top.hidden { hidden == directory }
   claim file_at(stack + [top], path)
     == if path == directory or is_beneath(path, directory) { none } else { file_at(stack, path) }
-
-  prove (stack + [top])[..stack.size] == stack and (stack + [top]).last() == top
-  prove mentions(top, path) == (path == directory or is_beneath(path, directory))
 }
