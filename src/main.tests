@@ -311,10 +311,12 @@ test "an image is saved whole or not at all, whatever fails" {
 
 fn set_up_team(name: Str) -> Customer {
   (team, maintainer) = (add_team(name), add_account("{name}'s maintainer", "maintainer"))
-  base = add_image(team, "{name}'s base", none, [[put("/lib/{name}", name)]])
-  app = add_image(team, "{name}'s app", base, [[copy_from(base, "/lib", "/opt")]])
+  base = add_image(maintainer, "{name}'s base", none, [[put("/lib/{name}", name)]])
+  stack: List<List<Text>> = [[copy_from(base, "/lib", "/opt")], [hide("/lib"), put("/app", "app")]]
+  app = add_image(team, "{name}'s app", base, stack)
   flag = raise_flag(maintainer, [name]).int_at("id")
   _ = team.get("/images/{app}/layers/1")
+  _ = team.get("/images/{app}/files?under=/opt")
   _ = team.get("/flags/{flag}/images/{app}/files")
   Customer {
     people: [maintainer, team],
