@@ -20,7 +20,33 @@
 3. A copied file keeps its origin, however often it's copied or renamed.
 4. A flag's report misses no image that has the file, whichever came first, and says rightly whether
    it's visible, buried or replaced there.
-5. I'm never told to rebuild before, or along with, an image that mine is built from and that still
-   has to be rebuilt.
+5. I'm never told to rebuild before, or along with, an image that mine is directly built from and
+   that still has to be rebuilt.
 6. An image is saved whole or not at all, and never changes afterward.
-7. Only maintainers raise or withdraw flags, and nobody submits an image in another team's name.
+7. Only maintainers raise or withdraw flags, and no team submits an image in another's name.
+
+## Other rules
+
+- A path is absolute and has one spelling: no trailing slash, and no part that's empty, `.` or `..`.
+- Only files are tracked, so there are no empty directories. Hiding a path that has nothing is allowed.
+- Hiding only applies to what's inherited, so one layer can empty a directory and fill it again.
+- A file written over a directory buries all that was in it, and one written beneath a file buries that.
+- A layer that writes a path twice, or writes both a file and something beneath it, gets 422.
+- A copy takes visible files only. A directory is merged into `to`, and a file takes `to` as its full
+  path. A copy that finds nothing gets 422.
+- Putting the same bytes again gives them a new origin, which is the layer that did it.
+- A flag's `file` is only a label. Its editions decide what matches.
+- A withdrawn flag no longer blocks clearance, but its reports can still be read. It can't be restored.
+- To rebuild an image, its owner submits another with the same name. An exposed image leaves the
+  rebuild order once the newest of that owner and name isn't exposed. It stays in the flag's report,
+  and stays uncleared.
+- An image waits for its parent and the images it copies from, if those are in the order, whether or
+  not the fault came from them.
+- `introduces_fault` in the rebuild order means that the image's own layers put a flagged file that's
+  still visible, so a new base won't be enough.
+- Images are never deleted. An account that would pass its quota gets 403.
+- Any maintainer can issue a token for any account.
+- An image has at most 500 layers, 200,000 files and 64 MiB of paths, counting what it inherits, what's
+  buried or replaced, and the paths of origins. A submission has at most 32 MiB, writes at most that
+  many files and paths, and copies from at most 1,000 places.
+- A path has at most 1,024 bytes and 64 parts, and a flag at most 500 editions.
