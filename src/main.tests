@@ -309,9 +309,23 @@ test "an image is saved whole or not at all, whatever fails" {
 
 // ## Roles
 
+// The id of an image that's there before any team is.
+const shell = 1
+
+fn with_shell_image(scene: fn()) {
+  with_server(() => {
+    expect add_image(admin(), "shell", none, [[put("/bin/sh", "sh")]]) == shell
+    scene()
+  })
+}
+
 fn set_up_team(name: Str) -> Customer {
   (team, maintainer) = (add_team(name), add_account("{name}'s maintainer", "maintainer"))
-  base = add_image(maintainer, "{name}'s base", none, [[put("/lib/{name}", name)]])
+
+  // The test varies the first submission that it sees here. If that has no copy, it makes one up
+  // with words for `from` and `to`, which aren't paths, so it's refused.
+  first: List<Text> = [copy_from(shell, "/bin", "/bin"), put("/lib/{name}", name), hide("/tmp")]
+  base = add_image(maintainer, "{name}'s base", none, [first])
   stack: List<List<Text>> = [[copy_from(base, "/lib", "/opt")], [hide("/lib"), put("/app", "app")]]
   app = add_image(team, "{name}'s app", base, stack)
   flag = raise_flag(maintainer, [name]).int_at("id")
@@ -337,7 +351,7 @@ fn set_up_team(name: Str) -> Customer {
 // This finds each route by itself, including any that's added later.
 test "no route lets a team touch flags, accounts or others' images, or anyone change an image" {
   set_time_limit(5m)
-  access_test.run(with_server, set_up_team, [:shared("/*")], read_rows: test_db.rows)
+  access_test.run(with_shell_image, set_up_team, [:shared("/*")], read_rows: test_db.rows)
 }
 
 // ## Against a plain model
