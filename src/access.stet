@@ -132,7 +132,10 @@ pub type Traces {}
 
 Traces is tables.Shared {
   name = "trace"
-  fixed = ["image_id", "path", "edition", "fate", "was"]
+  fixed = [
+    "image_id", "path", "edition", "fate", "was", "origin_image", "origin_layer", "origin_path",
+    "placed_image", "placed_layer",
+  ]
 }
 
 pub fn traces() -> sql.Rows<Traces> { Traces.rows().read_only() }

@@ -1,5 +1,6 @@
 // The tables.
 import server/db
+import server/db_rules
 import server/idempotency_sql
 
 pub type Migrations {}
@@ -90,5 +91,28 @@ pub Migrations is db.Schema {
         create table usage (account_id bigint primary key references account, bytes bigint not null)
         """,
     ),
+
+    // An image never changes once it's saved. Its own row can't be deleted while the rest is there.
+    db_rules.on_update("image_is_final", "image", "false").ignorable(),
+    db_rules.on_update("layer_is_final", "layer", "false").ignorable(),
+    db_rules.on_update("lineage_is_final", "lineage", "false").ignorable(),
+    db_rules.on_update("dependency_is_final", "dependency", "false").ignorable(),
+    db_rules.on_update("trace_is_final", "trace", "false").ignorable(),
+    db_rules.on_delete("layer_is_kept", "layer", "false").ignorable(),
+    db_rules.on_delete("lineage_is_kept", "lineage", "false").ignorable(),
+    db_rules.on_delete("dependency_is_kept", "dependency", "false").ignorable(),
+    db_rules.on_delete("trace_is_kept", "trace", "false").ignorable(),
+
+    // Changing or removing a flag would clear images without anyone having withdrawn it.
+    db_rules.on_update(
+      "flag_is_only_withdrawn",
+      "flag",
+      """
+        (new.id, new.file, new.editions, new.reason, new.raised_at)
+          = (old.id, old.file, old.editions, old.reason, old.raised_at)
+        and (old.withdrawn_at is null or new.withdrawn_at = old.withdrawn_at)
+        """,
+    ).ignorable(),
+    db_rules.on_delete("flag_is_kept", "flag", "false").ignorable(),
   ]
 }

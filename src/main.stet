@@ -18,6 +18,15 @@ import ./flags
 import ./submissions
 import ./images
 
+// Only these write to the database, so no other route can add to an image that's already saved.
+claim never uses Db.write except [
+  submissions.save,
+  flags.raise,
+  flags.withdraw,
+  accounts.add_account,
+  accounts.replace_token,
+]
+
 fn add_routes(edit router: http.Router<Text>) {
   accounts.add_routes(edit router)
   images.add_routes(edit router)

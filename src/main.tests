@@ -1,6 +1,7 @@
 // These tests run the real server beside an empty database, on a simulated network and clock.
 import keys { FakeKeys }
 import random
+import sql
 import tasks
 import server/access_test { Customer }
 import server/db { Schema }
@@ -307,6 +308,59 @@ test "an image is saved whole or not at all, whatever fails" {
   })
 }
 
+// ## Rules that the database keeps
+
+// Sends a statement that goes round the server, and returns whether that rule refused it.
+fn breaks(rule: Str, statement: sql.Statement) -> Bool {
+  with db.Pool = db.new_pool(), db.Db = test_db.of_scene() {
+    _ = db.execute(statement) catch e { return "{e.detail()}".contains(rule) }
+  }
+
+  false
+}
+
+fn add_base_and_app() {
+  base = add_image(admin(), "base", none, [[put("/lib/ssl", "bad")]])
+  _ = add_image(admin(), "app", base, [[put("/app", "app")]])
+}
+
+test "the database refuses to change or remove any part of an image" {
+  with_server(() => {
+    add_base_and_app()
+    expect breaks("image_is_final", "update image set name = 'other'")
+    expect breaks("layer_is_final", "update layer set submitted = ''")
+    expect breaks("lineage_is_final", "update lineage set ancestor_id = ancestor_id")
+    expect breaks("dependency_is_final", "update dependency set source_id = source_id")
+    expect breaks("trace_is_final", "update trace set origin_layer = 2")
+
+    expect breaks("layer_image_id_fkey", "delete from image where id = 2")
+    expect breaks("layer_is_kept", "delete from layer")
+    expect breaks("lineage_is_kept", "delete from lineage")
+    expect breaks("dependency_is_kept", "delete from dependency")
+    expect breaks("trace_is_kept", "delete from trace")
+  })
+}
+
+test "the database refuses an image that's built from a newer one, or from itself" {
+  with_server(() => {
+    add_base_and_app()
+    expect breaks("image_check", "insert into image values (3, 1, 'loop', 3, 1, 1)")
+    expect breaks("lineage_check", "insert into lineage values (1, 2)")
+    expect breaks("dependency_check", "insert into dependency values (1, 2)")
+    expect breaks("dependency_check", "insert into dependency values (2, 2)")
+  })
+}
+
+test "the database lets a flag be withdrawn, but not changed, removed or restored" {
+  with_server(() => {
+    flag = add_flag(["bad", "worse"])
+    expect breaks("flag_is_only_withdrawn", "update flag set editions = editions[1:1]")
+    expect breaks("flag_is_kept", "delete from flag")
+    expect admin().post("/flags/{flag}/withdraw", "").status() == 200
+    expect breaks("flag_is_only_withdrawn", "update flag set withdrawn_at = null")
+  })
+}
+
 // ## Roles
 
 // The id of an image that's there before any team is.
@@ -342,7 +396,11 @@ fn set_up_team(name: Str) -> Customer {
         "select * from image where owner_id <> (select id from account where name = {name})",
       ),
       ([maintainer, team], "select * from image where id <= {app}"),
+      ([maintainer, team], "select * from layer where image_id <= {app}"),
+      ([maintainer, team], "select * from lineage where image_id <= {app}"),
+      ([maintainer, team], "select * from dependency where image_id <= {app}"),
       ([maintainer, team], "select * from trace where image_id <= {app}"),
+      ([maintainer], "select id, file, editions, reason, raised_at from flag where id <= {flag}"),
     ],
     refused: [(team, "POST /flags/*"), (team, "POST /accounts/*")],
   }
