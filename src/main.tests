@@ -1,17 +1,18 @@
 // These tests run the real server beside an empty database, on a simulated network and clock.
+import json
 import keys { FakeKeys }
 import random
 import sql
 import tasks
 import server/access_test { Customer }
 import server/db { Schema }
-import server/scenarios { TestClient, anonymous, kill, start, wait }
+import server/scenarios { Reply, TestClient, anonymous, kill, start, wait }
 import server/test_db
 import ./client {
   add_account, add_flag, add_image, add_team, admin, admin_token, column, copy_from, digest, hide,
   put, raise_flag, submit,
 }
-import ./model { Build, Edit, Names }
+import ./model { Build, Edit, Entry, Flag, Names }
 
 with scenarios
 
@@ -227,6 +228,19 @@ test "a flag's report says where the file is visible, buried or replaced, and wh
   })
 }
 
+test "a finding shows its first ten files, and counts them all" {
+  with_server(() => {
+    paths = List.filled_by(12, n => "/lib/{n.zero_pad(2)}")
+    base = add_image(admin(), "base", none, [paths.reversed().map(path => put(path, "bad"))])
+    flag = add_flag(["bad"])
+
+    report = admin().get("/flags/{flag}/images")
+    expect column(report, "path", "items.0.files") == paths[..10]
+    expect report.int_at("items.0.counts.visible") == 12
+    expect column(admin().get("/flags/{flag}/images/{base}/files"), "path") == paths
+  })
+}
+
 test "owners rebuild after the images that theirs are built from, until none is exposed" {
   with_server(() => {
     (os, web) = (add_team("os"), add_team("web"))
@@ -414,6 +428,9 @@ test "no route lets a team touch flags, accounts or others' images, or anyone ch
 
 // ## Against a plain model
 
+const owners: List<Text> = ["os", "web"]
+const fates: List<Text> = ["visible", "buried", "replaced"]
+
 // There are few names, so that paths often meet. Each starts with "a", to catch a wrong prefix.
 fn some_path(edit rng: random.Rng) -> Names {
   names = ["a", "a.", "a0"]
@@ -431,9 +448,10 @@ fn some_edit(edit rng: random.Rng, builds: [Build]) -> Edit {
   :put(some_path(edit rng), ["good", "bad", "worse"][rng.below(3)])
 }
 
-// Submits random images, and returns those that were accepted.
-fn submit_random_images(team: TestClient, seed: u64) -> List<Build> {
-  var rng = random.new(seed), world = Map<Int, Build>()
+// Submits random images as either team, and returns those that were accepted.
+fn submit_random_images(edit rng: random.Rng) -> List<Build> {
+  teams = owners.map(owner => add_team(owner))
+  var world = Map<Int, Build>()
   for _ in 0..16 {
     builds = world.values()
     parent = if rng.below(5) == 0 { none } else { rng.choice(builds.last_items(3))?.id }
@@ -441,10 +459,10 @@ fn submit_random_images(team: TestClient, seed: u64) -> List<Build> {
       1 + rng.below(3),
       _ => List.filled_by(rng.below(3), _ => some_edit(edit rng, builds)),
     )
-    name = "image {rng.below(10)}"
-    reply = submit(team, name, parent, stack.map(edits => edits.map(model.to_json)))
+    (team, name) = (rng.below(2), "image {rng.below(5)}")
+    reply = submit(teams[team], name, parent, stack.map(edits => edits.map(model.to_json)))
     id = if reply.status() == 201 { reply.int_at("id") } else { 0 }
-    built = model.build(world, id, name, parent, stack)
+    built = model.build(world, id, owners[team], name, parent, stack)
     expect reply.status() == if built is none { 422 } else { 201 }
     if built is some(build) { world[id] = build }
   }
@@ -452,42 +470,90 @@ fn submit_random_images(team: TestClient, seed: u64) -> List<Build> {
   world.values()
 }
 
-fn expect_same_files(team: TestClient, build: Build) {
-  for fate in ["visible", "buried", "replaced"] {
-    expected = build.fates().filter(((_, its_fate)) => its_fate == fate).map(((file, _)) => {
-      (model.spelled(file.path), digest(file.text), copy file.origin, file.placed_by)
-    })
+// A file's path, edition, fate, origin and placing layer.
+type Listed = (Text, Text, Text, (Int, Int, Text), (Int, Int))
 
-    listed = team.get("/images/{build.id}/files?fate={fate}")
-    expect expected.sorted() == List.filled_by(listed.int_at("items.size"), at => {
-      item = "items.{at}"
-      origin = (
-        listed.int_at("{item}.origin.image"),
-        listed.int_at("{item}.origin.layer"),
-        listed.text_at("{item}.origin.path"),
-      )
-      placed_by = (listed.int_at("{item}.placed_by.image"), listed.int_at("{item}.placed_by.layer"))
-      (listed.text_at("{item}.path"), listed.text_at("{item}.edition"), origin, placed_by)
-    })
+fn listed_in(reply: Reply, list: Str = "items") -> List<Listed> {
+  List.filled_by(reply.int_at("{list}.size"), at => {
+    item = "{list}.{at}"
+    origin = (
+      reply.int_at("{item}.origin.image"),
+      reply.int_at("{item}.origin.layer"),
+      reply.text_at("{item}.origin.path"),
+    )
+    placed_by = (reply.int_at("{item}.placed_by.image"), reply.int_at("{item}.placed_by.layer"))
+    (path, edition) = (reply.text_at("{item}.path"), reply.text_at("{item}.edition"))
+    (path, edition, reply.text_at("{item}.fate"), origin, placed_by)
+  })
+}
+
+fn as_listed(files: [(Entry, Text)]) -> List<Listed> {
+  listed = files.map(((file, fate)) => {
+    (model.spelled(file.path), digest(file.text), copy fate, copy file.origin, file.placed_by)
+  })
+
+  listed.sorted()
+}
+
+fn expect_same_files(build: Build, under: Names) {
+  for fate in fates {
+    expected = build.fates()
+      .filter(((file, its_fate)) => its_fate == fate and model.is_within(file.path, under))
+    expect listed_in(
+      admin().get("/images/{build.id}/files?fate={fate}&under={model.spelled(under)}")
+    ) == as_listed(expected)
   }
 }
 
-fn expect_same_reports(team: TestClient, builds: [Build], flag: Int, texts: [Text]) {
-  report = team.get("/flags/{flag}/images")
-  affected = builds.filter(build => build.status(texts) is not none)
+fn expect_same_clearance(build: Build, flags: [Flag]) {
+  in_force = flags.filter(flag => not flag.is_withdrawn)
+  reply = admin().get("/images/{build.id}/clearance")
+  expect reply.json_at("cleared") == "{not in_force.any(flag => build.exposes(flag.texts))}"
+
+  met = in_force.filter(flag => build.status(flag.texts) is not none)
+  expect column(reply, "flag", "flags") == met.map(flag => "{flag.id}")
+  expect column(reply, "status", "flags") == met.filter_map(flag => build.status(flag.texts))
+}
+
+fn expect_same_findings(builds: [Build], flag: Flag) {
+  report = admin().get("/flags/{flag.id}/images")
+  affected = builds.filter(build => build.status(flag.texts) is not none)
   expect column(report, "image.id") == affected.map(build => "{build.id}")
-  expect column(report, "status") == affected.filter_map(build => build.status(texts))
-  for fate in ["visible", "buried", "replaced"] {
-    expect column(report, "counts.{fate}") == affected.map(build => "{build.count(texts, fate)}")
+  for at, build in affected {
+    (files, status) = (build.flagged(flag.texts), report.text_at("items.{at}.status"))
+    expect build.status(flag.texts) == status
+    for fate in fates {
+      expect report.int_at("items.{at}.counts.{fate}") == build.count(flag.texts, fate)
+    }
+
+    worst = as_listed(files.filter(((_, fate)) => fate == status))
+    expect listed_in(report, "items.{at}.files") == worst.first_items(10)
+    expect listed_in(admin().get("/flags/{flag.id}/images/{build.id}/files")) == as_listed(files)
   }
 
-  order = team.get("/flags/{flag}/rebuild-order")
+  for owner in owners {
+    for status in fates {
+      wanted = builds.filter(build => build.owner == owner and build.status(flag.texts) == status)
+      expect column(
+        admin().get("/flags/{flag.id}/images?owner={owner}&status={status}"),
+        "image.id",
+      ) == wanted.map(build => "{build.id}")
+    }
+  }
+}
+
+fn expect_same_order(builds: [Build], flag: Flag) {
+  order = admin().get("/flags/{flag.id}/rebuild-order")
+  waves = model.waves(builds, flag.texts)
   var at = 0
-  for wave, ids in model.waves(builds, texts) {
+  for wave, ids in waves {
     for build in builds.filter(build => ids.has(build.id)) {
-      introduces = build.files.any(file => texts.has(file.text) and file.origin.0 == build.id)
+      introduces = build.files.any(file => flag.texts.has(file.text) and file.origin.0 == build.id)
+      after = build.built_from.filter(source => waves.any(others => others.has(source)))
       expect order.int_at("steps.{at}.image.id") == build.id
+      expect order.text_at("steps.{at}.image.owner") == build.owner
       expect order.int_at("steps.{at}.wave") == wave + 1
+      expect order.json_at("steps.{at}.after") == json.encode(after.sorted())
       expect order.json_at("steps.{at}.introduces_fault") == "{introduces}"
       at += 1
     }
@@ -496,18 +562,31 @@ fn expect_same_reports(team: TestClient, builds: [Build], flag: Int, texts: [Tex
   expect order.int_at("steps.size") == at
 }
 
+fn flag_on(texts: [Str]) -> Flag {
+  Flag { id: add_flag(texts), texts: texts.map(text => copy text) }
+}
+
 test "the server agrees with a plain model" (seed: u64) {
-  set_time_limit(2m)
+  set_time_limit(5m)
   with_server(() => {
-    (team, early_flag) = (add_team("os"), add_flag(["bad"]))
-    builds = submit_random_images(team, seed)
+    // One flag comes before the images, and two come after them.
+    var rng = random.new(seed), flags: List<Flag> = [flag_on(["bad"])]
+    builds = submit_random_images(edit rng)
     for build in builds {
-      expect_same_files(team, build)
-      cleared = team.get("/images/{build.id}/clearance").json_at("cleared")
-      expect cleared == "{not build.exposes(["bad"])}"
+      expect_same_files(build, under: [])
+      expect_same_files(build, under: some_path(edit rng))
+      expect_same_clearance(build, flags)
     }
 
-    expect_same_reports(team, builds, early_flag, ["bad"])
-    expect_same_reports(team, builds, add_flag(["bad", "worse"]), ["bad", "worse"])
+    flags.extend([flag_on(["bad", "worse"]), flag_on(["worse"])])
+    edit withdrawn = flags[rng.below(3)]
+    expect admin().post("/flags/{withdrawn.id}/withdraw", "").status() == 200
+    withdrawn.is_withdrawn = true
+
+    for build in builds { expect_same_clearance(build, flags) }
+    for flag in flags {
+      expect_same_findings(builds, flag)
+      expect_same_order(builds, flag)
+    }
   })
 }

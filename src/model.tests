@@ -16,11 +16,14 @@ pub data Entry { path: Names, text: Text, origin: (Int, Int, Text), placed_by: (
 // `history` has every file that any of its layers has written, including its parents'.
 pub data Build {
   id: Int,
+  owner: Text,
   name: Text,
   files: List<Entry> = [],
   history: List<Entry> = [],
   built_from: List<Int> = [],
 }
+
+pub data Flag { id: Int, texts: List<Text>, is_withdrawn: Bool = false }
 
 pub fn spelled(path: Names) -> Text { "/" + path.join("/") }
 
@@ -32,7 +35,7 @@ pub fn to_json(change: Edit) -> Text {
   }
 }
 
-fn is_within(path: Names, top: Names) -> Bool { path.first_items(top.size) == top }
+pub fn is_within(path: Names, top: Names) -> Bool { path.first_items(top.size) == top }
 
 fn clash(a: Entry, b: Entry) -> Bool { is_within(a.path, b.path) or is_within(b.path, a.path) }
 
@@ -40,13 +43,14 @@ fn clash(a: Entry, b: Entry) -> Bool { is_within(a.path, b.path) or is_within(b.
 pub fn build(
   world: Map<Int, Build>,
   id: Int,
+  owner: Str,
   name: Str,
   parent: Int?,
   stack: [List<Edit>],
 ) -> Build? {
-  var made = Build { id, name }
+  var made = Build { id, owner, name }
   if parent is some(base) {
-    made = Build { ..try world.get(base), id, name, built_from: [base] }
+    made = Build { ..try world.get(base), id, owner, name, built_from: [base] }
   }
 
   for at, edits in stack {
@@ -98,8 +102,13 @@ fn Build.fate(self, file: Entry) -> Text {
   if @files.any(other => other.path == file.path) { "replaced" } else { "buried" }
 }
 
+// The files that hold any of these texts, and their fates.
+pub fn Build.flagged(self, texts: [Text]) -> List<(Entry, Text)> {
+  @fates().filter(((file, _)) => texts.has(file.text))
+}
+
 pub fn Build.count(self, texts: [Text], fate: Str) -> Int {
-  @fates().count(((file, its_fate)) => texts.has(file.text) and its_fate == fate)
+  @flagged(texts).count(((_, its_fate)) => its_fate == fate)
 }
 
 pub fn Build.status(self, texts: [Text]) -> Text? {
@@ -113,7 +122,10 @@ pub fn Build.exposes(self, texts: [Text]) -> Bool { @files.any(file => texts.has
 pub fn waves(builds: [Build], texts: [Text]) -> List<List<Int>> {
   var left = builds.filter(each => {
     each.exposes(texts)
-      and builds.last_where(other => other.name == each.name)?.exposes(texts) == true
+      and builds
+          .last_where(other => other.owner == each.owner and other.name == each.name)
+          ?.exposes(texts)
+        == true
   })
 
   var done = List<List<Int>>()
