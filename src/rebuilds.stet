@@ -33,6 +33,11 @@ pub fn plan(exposed: [Exposed]) -> Map<Int, Turn> {
     if result.get(image.id) is some(turn) { is_not_delayed(turn, image, result) }
   }
 
+  // `after` has just those of an image's sources that still have to be rebuilt.
+  claim every image in exposed {
+    if result.get(image.id) is some(turn) { waits_only_for_sources(turn, image, result) }
+  }
+
   exposed_ids = Set.of(exposed.map(image => image.id))
   var turns = Map<Int, Turn>()
   for at, image in exposed {
@@ -43,7 +48,9 @@ pub fn plan(exposed: [Exposed]) -> Map<Int, Turn> {
 
     invariant every done in exposed[..at] {
       if turns.get(done.id) is some(turn) {
-        is_late_enough(turn, done, turns) and is_not_delayed(turn, done, turns)
+        is_late_enough(turn, done, turns)
+          and is_not_delayed(turn, done, turns)
+          and waits_only_for_sources(turn, done, turns)
       }
     }
 
@@ -66,8 +73,13 @@ spec fn is_not_delayed(turn: Turn, image: Exposed, turns: Map<Int, Turn>) -> Boo
   }
 }
 
+spec fn waits_only_for_sources(turn: Turn, image: Exposed, turns: Map<Int, Turn>) -> Bool {
+  every source in turn.after { image.built_from.has(source) and turns.has(source) }
+}
+
 fn earliest_turn(image: Exposed, turns: Map<Int, Turn>) -> Turn {
   claim is_late_enough(result, image, turns) and is_not_delayed(result, image, turns)
+  claim waits_only_for_sources(result, image, turns)
 
   var turn = Turn { wave: 1, after: [] }
   for source in image.built_from {
