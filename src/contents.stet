@@ -21,19 +21,22 @@ pub type Contents {
   pub readonly visible: Map<Text, File> = Map(),
   pub readonly shipped: Map<Place, File> = Map(),
 }
-  claim every path, file in @visible { @shipped.has(Place { path, edition: file.edition }) }
+  // A visible file is the last that was put in its place, so both have the same origin.
+  claim every path, file in @visible { @shipped.get(Place { path, edition: file.edition }) == file }
+  claim every place, file in @shipped { file.edition == place.edition }
 
 pub fn Contents.empty() -> Contents { Contents {} }
 
 // Adds a trace that was saved.
 pub fn Contents.restore(edit self, path: Text, trace: Trace) {
-  @shipped[Place { path, edition: trace.file.edition }] = trace.file
+  earlier = @shipped.put(Place { path, edition: trace.file.edition }, trace.file)
+  if earlier is not none { panic("only the nearest trace of each place is read") }
   if trace.fate is :visible { @visible[path] = trace.file }
 }
 
 // Returns none if no layer ever put that edition at that path.
 pub fn Contents.trace(self, place: Place) -> Trace? {
-  claim (result is not none) == @shipped.has(place)
+  claim result?.file == @shipped.get(place)
   claim if result is some(trace) {
     match @visible.get(place.path) {
       none => trace.fate is :buried
@@ -52,6 +55,23 @@ spec fn ships(layer: Layer, place: Place) -> Bool {
   layer.files.get(place.path) is some(file) and file.edition == place.edition
 }
 
+// The file that the nearest layer to put that edition at that path put there.
+spec fn last_shipped(stack: [Layer], place: Place) -> File? {
+  nearest = stack.last() else return none
+  if ships(nearest, place) { return nearest.files.get(place.path) }
+  last_shipped(stack[..stack.size - 1], place)
+}
+
+proof fn what_shows_was_shipped_last(base: Layer, added: [Layer], path: Text) {
+  claim if file_at([base] + added, path) is some(file) {
+    (last_shipped(added, Place { path, edition: file.edition }) else base.files.get(path)) == file
+  }
+
+  if added.size > 0 {
+    what_shows_was_shipped_last(base, added[..added.size - 1], path)
+  }
+}
+
 // Returns the contents of an image that adds these layers to this one.
 pub fn Contents.with_layers(self, added: [Layer]) -> Contents {
   claim every path: Text {
@@ -63,9 +83,37 @@ pub fn Contents.with_layers(self, added: [Layer]) -> Contents {
     result.shipped.has(place) == (@shipped.has(place) or any layer in added { ships(layer, place) })
   }
 
+  // Whatever a file's fate, its origin and placing layer are those that it was last put there with.
+  claim every place: Place {
+    result.shipped.get(place) == (last_shipped(added, place) else @shipped.get(place))
+  }
+
   var shipped = copy @shipped
-  for layer in added {
-    for path, file in layer.files { shipped[Place { path, edition: file.edition }] = file }
+  for at, layer in added {
+    invariant every place: Place {
+      shipped.get(place) == (last_shipped(added[..at], place) else @shipped.get(place))
+    }
+
+    for path, file in layer.files {
+      invariant every place: Place {
+        shipped.get(place)
+          == if ships(layer, place) and not _rest.has(place.path) {
+            layer.files.get(place.path)
+          } else {
+            last_shipped(added[..at], place) else @shipped.get(place)
+          }
+      }
+
+      shipped[Place { path, edition: file.edition }] = file
+    }
+  }
+
+  prove every path: Text {
+    if file_at([Layer { files: @visible }] + added, path) is some(file) {
+      shipped.get(Place { path, edition: file.edition }) == file
+    }
+  } by {
+    what_shows_was_shipped_last(Layer { files: @visible }, added, path)
   }
 
   Contents { visible: layers.flatten([Layer { files: @visible }] + added), shipped }
