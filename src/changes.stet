@@ -1,7 +1,7 @@
 // The lists of changes that teams submit, and the layers that they make.
 import json { Json }
 import ./layers { File, Layer, LayerId, Origin }
-import ./paths { FilePath, destination_of, directories_of }
+import ./paths { FilePath, destination_of, directories_of, is_beneath }
 
 // Only one spelling is allowed, so that the same bytes can't get past a flag under another.
 pub type Edition = Text where is_digest(it), "must be sha256: and 64 lower-case hex digits"
@@ -91,6 +91,69 @@ spec fn writes(change: Change, id: LayerId, sources: Sources, path: Text, file: 
   }
 }
 
+// Whether a change asks for a file at `path`.
+spec fn targets(change: Change, sources: Sources, path: Text) -> Bool {
+  match change {
+    :put(put) => path == put.path
+    :hide(_) => false
+    :copy_from(copied) => sources.get(copied.source()) is some(originals)
+      and any from, _ in originals { path.bytes == destination_of(from, copied.from, copied.to) }
+  }
+}
+
+spec fn any_targets(changes: [Change], sources: Sources, path: Text) -> Bool {
+  any change in changes { targets(change, sources, path) }
+}
+
+// Whether a copy sends two of its own files to one path.
+spec fn collides(change: Change, sources: Sources) -> Bool {
+  change is :copy_from(copied)
+    and sources.get(copied.source()) is some(originals)
+    and any one, _ in originals {
+      any other, _ in originals {
+        one != other
+          and destination_of(one, copied.from, copied.to)
+            == destination_of(other, copied.from, copied.to)
+      }
+    }
+}
+
+// Whether a change has this problem, whatever else is in its list.
+spec fn is_faulty(change: Change, sources: Sources, problem: Problem) -> Bool {
+  match problem {
+    :written_twice => collides(change, sources)
+    :beneath_file => false
+    :file_at_root => targets(change, sources, "/")
+    :path_too_long => change is :copy_from(_)
+      and any path: Text { targets(change, sources, path) and not paths.is_valid(path) }
+    :nothing_to_copy => change is :copy_from(copied)
+      and sources.get(copied.source()) is some(originals)
+      and originals.is_empty()
+  }
+}
+
+spec fn repeats(changes: [Change], sources: Sources, at: Int) -> Bool {
+  0 <= at < changes.size and any path: Text {
+    targets(changes[at], sources, path) and any_targets(changes[..at], sources, path)
+  }
+}
+
+spec fn is_beneath_file(change: Change, changes: [Change], sources: Sources) -> Bool {
+  any path: Text {
+    targets(change, sources, path) and any above: Text {
+      is_beneath(path, above) and any_targets(changes, sources, above)
+    }
+  }
+}
+
+// Whether the change at position `at` has this problem.
+spec fn has_problem(changes: [Change], sources: Sources, at: Int, problem: Problem) -> Bool {
+  change = changes.get(at) else return false
+  is_faulty(change, sources, problem)
+    or (problem is :written_twice and repeats(changes, sources, at))
+    or (problem is :beneath_file and is_beneath_file(change, changes, sources))
+}
+
 // Changes that contradict each other are refused, so their order never matters.
 pub fn to_layer(id: LayerId, changes: [Change], sources: Sources) -> Layer {
   // No file is lost, and none is made up.
@@ -111,10 +174,35 @@ pub fn to_layer(id: LayerId, changes: [Change], sources: Sources) -> Layer {
     }
   }
 
+  // A refusal names a change that really has that problem, so a list that has none is accepted.
+  claim if fails refused {
+    has_problem(changes, sources, refused.change, refused.problem)
+  }
+
+  // A list that has any problem is refused.
+  claim if succeeds {
+    every at in 0..changes.size {
+      every problem: Problem { not has_problem(changes, sources, at, problem) }
+    }
+  }
+
   var draft = Draft { id }
   for at, change in changes {
     invariant draft.id == id
     invariant every done in changes[..at] { is_carried_out(done, id, sources, draft.layer.files) }
+    invariant every path: Text {
+      draft.layer.files.has(path) == any_targets(changes[..at], sources, path)
+    }
+
+    invariant every path: Text { draft.written_by.has(path) == draft.layer.files.has(path) }
+    invariant every path, writer in draft.written_by {
+      0 <= writer < at and targets(changes[writer], sources, path)
+    }
+
+    invariant every done in 0..at { not repeats(changes, sources, done) }
+    invariant every done in changes[..at] {
+      every problem: Problem { not is_faulty(done, sources, problem) }
+    }
 
     match change {
       :put(put) => draft.put(at, put)
@@ -150,6 +238,25 @@ spec fn Draft.carries_on(self, before: Draft, change: Change, sources: Sources) 
     }
 }
 
+// Whether a change has this problem, by itself or with the files that are already written.
+spec fn Draft.refuses(self, change: Change, sources: Sources, problem: Problem) -> Bool {
+  is_faulty(change, sources, problem)
+    or (problem is :written_twice
+      and any path, _ in @layer.files { targets(change, sources, path) })
+}
+
+// It has noted that the change at `at` wrote just the paths that it asks for.
+spec fn Draft.records(self, before: Draft, at: Int, change: Change, sources: Sources) -> Bool {
+  every path: Text {
+    if targets(change, sources, path) {
+      @layer.files.has(path) and @written_by.get(path) == at
+    } else {
+      @layer.files.has(path) == before.layer.files.has(path)
+        and @written_by.get(path) == before.written_by.get(path)
+    }
+  }
+}
+
 fn Draft.put(edit self, at: Int, put: Put) {
   claim if succeeds { @carries_on(old self, :put(put), Map()) }
 
@@ -159,6 +266,14 @@ fn Draft.put(edit self, at: Int, put: Put) {
 
 fn Draft.copy_in(edit self, at: Int, copied: CopyFrom, sources: Sources) {
   claim if succeeds { @carries_on(old self, :copy_from(copied), sources) }
+  claim if succeeds { @records(old self, at, :copy_from(copied), sources) }
+  claim if succeeds {
+    every problem: Problem { not (old self).refuses(:copy_from(copied), sources, problem) }
+  }
+
+  claim if fails refused {
+    refused.change == at and (old self).refuses(:copy_from(copied), sources, refused.problem)
+  }
 
   files = copied.files(sources)
   if files.is_empty() { fail Refused { change: at, problem: :nothing_to_copy } }
@@ -172,6 +287,31 @@ fn Draft.copy_in(edit self, at: Int, copied: CopyFrom, sources: Sources) {
 
     invariant every to, made in @layer.files {
       (old @layer.files).has(to) or writes(:copy_from(copied), @id, sources, to, made)
+    }
+
+    invariant every to: Text {
+      if any done, _ in files {
+        not _rest.has(done) and to.bytes == destination_of(done, copied.from, copied.to)
+      } {
+        @layer.files.has(to)
+          and @written_by.get(to) == at
+          and not (old @layer.files).has(to)
+          and to != "/"
+          and paths.is_valid(to)
+      } else {
+        @layer.files.has(to) == (old @layer.files).has(to)
+          and @written_by.get(to) == (old @written_by).get(to)
+      }
+    }
+
+    invariant every one, _ in files {
+      every other, _ in files {
+        _rest.has(one)
+          or _rest.has(other)
+          or one == other
+          or destination_of(one, copied.from, copied.to)
+            != destination_of(other, copied.from, copied.to)
+      }
     }
 
     destination = paths.moved(path, copied.from, copied.to)
