@@ -9,6 +9,7 @@ import ./changes { Change, Sources }
 import ./contents { Contents, Difference, Place }
 import ./layers { Layer, LayerId }
 import ./sizes { Footprint, max_files, max_path_megabytes }
+import ./trace_rows { unsaved_image }
 import ./traces
 
 // The most that an image may have, with those that it inherits.
@@ -87,7 +88,7 @@ fn load_sources(new: [NewLayer]) -> Sources {
 fn apply_layers(new: [NewLayer], inherited: Contents, sources: Sources) -> Map<Place, Difference> {
   var added = List<Layer>()
   for at, layer in new {
-    id = LayerId { image: traces.unsaved_image, layer: at + 1 }
+    id = LayerId { image: unsaved_image, layer: at + 1 }
     added.push(changes.to_layer(id, layer.changes, sources) catch refused {
       field = "layers[{at}].changes[{refused.change}]"
       fail refusal(field, "{refused.problem.message}", "{refused.problem}")

@@ -4,57 +4,14 @@ import json { Json }
 import sql { Row }
 import server/db { Page, Tx }
 import ./access
-import ./contents { Contents, Difference, Fate, Place, Trace }
+import ./contents { Contents, Difference, Fate, Place }
 import ./layers { File, LayerId, Origin }
-
-pub data TraceRow is Row {
-  path: Text,
-  edition: Text,
-  fate: Fate,
-  origin_image: Int,
-  origin_layer: Int,
-  origin_path: Text,
-  placed_image: Int,
-  placed_layer: Int,
-}
-
-fn TraceRow.file(self) -> File {
-  File {
-    edition: @edition,
-    origin: Origin { image: @origin_image, layer: @origin_layer, path: @origin_path },
-    placed_by: LayerId { image: @placed_image, layer: @placed_layer },
-  }
-}
+import ./trace_rows { TraceRow }
 
 // ## Saving
 
-// Stands for a new image's own id, which it only gets when it's saved. Real ids begin at 1.
-pub const unsaved_image = 0
-
-fn saved_id(image: Int, new_id: Int) -> Int {
-  if image == unsaved_image { new_id } else { image }
-}
-
-data SavedTrace is Row { image_id: Int, trace: TraceRow, was: Fate? }
-
 pub fn save(edit tx: Tx, image_id: Int, differences: Map<Place, Difference>) {
-  rows = differences.map((place, difference) => {
-    file = difference.trace.file
-    trace = TraceRow {
-      path: place.path,
-      edition: place.edition,
-      fate: difference.trace.fate,
-      origin_image: saved_id(file.origin.image, image_id),
-      origin_layer: file.origin.layer,
-      origin_path: file.origin.path,
-      placed_image: saved_id(file.placed_by.image, image_id),
-      placed_layer: file.placed_by.layer,
-    }
-
-    SavedTrace { image_id, trace, was: difference.was }
-  })
-
-  _ = tx.insert_all(access.new_traces(), rows)
+  _ = tx.insert_all(access.new_traces(), trace_rows.to_save(image_id, differences))
 }
 
 // ## Reading
@@ -84,12 +41,7 @@ pub fn within(take rows: sql.Rows<TraceRow>, path: Str) -> sql.Rows<TraceRow> {
 }
 
 pub fn load(image_id: Int) -> Contents {
-  var loaded = Contents.empty()
-  for row in db.all<TraceRow>("select * from {of_image(image_id)}") {
-    loaded.restore(row.path, Trace { file: row.file(), fate: row.fate })
-  }
-
-  loaded
+  trace_rows.contents_of(db.all<TraceRow>("select * from {of_image(image_id)}"))
 }
 
 // Returns the files that are visible in an image, at `path` or beneath it.
