@@ -1,0 +1,194 @@
+// Proves that an image's contents can be had from the differences that its lineage saved. None of
+// this runs. The spec functions say what the SQL in src/traces.stet is meant to do, and that it
+// does so is only tested.
+import ./contents { Contents, Place }
+import ./layers { Layer }
+import ./trace_rows { SavedTrace, TraceRow, contents_of, to_save, unsaved_image, with_id }
+
+// ## What the SQL does
+// `saved` is always the rows of an image and its ancestors.
+
+// What `traces.of_image` selects: for each place, the row of the image with the highest id.
+spec fn is_selected(selected: [TraceRow], saved: [SavedTrace]) -> Bool {
+  selected.all_distinct(chosen => chosen.place())
+    and (every row in saved {
+      any chosen in selected { chosen.place() == row.trace.place() }
+    })
+    and every chosen in selected {
+      any row in saved { row.trace == chosen and is_highest(row, saved) }
+    }
+}
+
+spec fn is_highest(row: SavedTrace, saved: [SavedTrace]) -> Bool {
+  every other in saved {
+    if other.trace.place() == row.trace.place() { other.image_id <= row.image_id }
+  }
+}
+
+// ## What's true of the rows
+
+// The last row about a place.
+spec fn nearest(saved: [SavedTrace], place: Place) -> TraceRow? {
+  claim (result is none) == every row in saved { row.trace.place() != place }
+  claim if result is some(found) {
+    found.place() == place and any at, row in saved {
+      row.trace == found
+        and every later in at + 1..saved.size { saved[later].trace.place() != place }
+    }
+  }
+
+  last = saved.last() else return none
+  if last.trace.place() == place { return last.trace }
+  nearest(saved[..saved.size - 1], place)
+}
+
+// Of two rows about one place, the later is a newer image's.
+spec fn is_in_order(saved: [SavedTrace]) -> Bool {
+  every later, row in saved {
+    every earlier in 0..later {
+      if saved[earlier].trace.place() == row.trace.place() {
+        saved[earlier].image_id < row.image_id
+      }
+    }
+  }
+}
+
+// Whether these rows hold just these contents.
+spec fn holds(saved: [SavedTrace], image: Contents) -> Bool {
+  is_in_order(saved)
+    and (every row in saved {
+      row.trace.origin_image != unsaved_image and row.trace.placed_image != unsaved_image
+    })
+    and every place: Place { nearest(saved, place)?.as_trace() == image.trace(place) }
+}
+
+// Whether an image with this id can be built on a parent that has these rows.
+spec fn can_add(inherited: [SavedTrace], parent: Contents, id: Int) -> Bool {
+  holds(inherited, parent) and id != unsaved_image and every row in inherited { row.image_id < id }
+}
+
+// ## The proof
+// It goes by induction, one image at a time, so it covers a lineage of any length.
+
+// Whether a submission with these layers works out `built`, and saves `rows`.
+spec fn is_submitted(
+  parent: Contents,
+  added: [Layer],
+  id: Int,
+  built: Contents,
+  rows: [SavedTrace],
+) -> Bool {
+  parent.with_layers(added) returns _
+    and identical(parent.with_layers(added), built)
+    and built.differences_from(parent) returns _
+    and to_save(id, built.differences_from(parent)) returns _
+    and to_save(id, built.differences_from(parent)) == rows
+}
+
+spec fn is_loaded(loaded: Contents, selected: [TraceRow]) -> Bool {
+  contents_of(selected) returns _ and identical(contents_of(selected), loaded)
+}
+
+// An image that has no parent inherits no rows, and starts from nothing.
+pub proof fn a_lineage_can_begin(id: Int) {
+  require id > 0
+  claim can_add([], Contents.empty(), id)
+}
+
+pub proof fn an_image_reads_back(
+  inherited: [SavedTrace],
+  parent: Contents,
+  added: [Layer],
+  id: Int,
+  built: Contents,
+  rows: [SavedTrace],
+  selected: [TraceRow],
+  loaded: Contents,
+) {
+  require can_add(inherited, parent, id), is_submitted(parent, added, id, built, rows)
+  require is_selected(selected, inherited + rows), is_loaded(loaded, selected)
+
+  // Every file has the fate and the origin that were worked out, and there are no others.
+  claim every place: Place {
+    loaded.trace(place) == built.trace(place).map(trace => with_id(trace, id))
+  }
+
+  // So the image can be a parent in its turn.
+  claim holds(inherited + rows, loaded)
+
+  saved = inherited + rows
+  saving_records(parent, added, id, built, rows)
+  prove every place: Place {
+    nearest(saved, place)?.as_trace() == built.trace(place).map(trace => with_id(trace, id))
+  } by {
+    nearest_of_both(inherited, rows, place)
+  }
+
+  prove is_in_order(saved)
+  prove every place: Place { loaded.trace(place) == nearest(saved, place)?.as_trace() } by {
+    loading_restores(saved, selected, loaded, built, place)
+  }
+}
+
+// ## Lemmas
+
+proof fn nearest_of_both(first: [SavedTrace], second: [SavedTrace], place: Place) {
+  claim nearest(first + second, place) == (nearest(second, place) else nearest(first, place))
+
+  if second.size > 0 { nearest_of_both(first, second[..second.size - 1], place) }
+}
+
+proof fn highest_is_nearest(selected: [TraceRow], saved: [SavedTrace]) {
+  require is_in_order(saved), is_selected(selected, saved)
+  claim every row in selected { nearest(saved, row.place()) == row }
+  claim every place: Place {
+    if nearest(saved, place) is some(row) { selected.has(row) }
+  }
+}
+
+// The rows only have to give the fates of some image. They needn't give its origins.
+proof fn loading_restores(
+  saved: [SavedTrace],
+  selected: [TraceRow],
+  loaded: Contents,
+  image: Contents,
+  place: Place,
+) {
+  require is_in_order(saved), is_selected(selected, saved), is_loaded(loaded, selected)
+  require every other: Place { nearest(saved, other)?.fate == image.trace(other)?.fate }
+  claim loaded.trace(place) == nearest(saved, place)?.as_trace()
+
+  highest_is_nearest(selected, saved)
+  prove loaded.shipped.get(place) == nearest(saved, place)?.file()
+  prove if image.visible.get(place.path) is some(file) {
+    nearest(saved, Place { path: place.path, edition: file.edition })?.fate == :visible
+  }
+
+  prove if loaded.visible.get(place.path) is some(file) {
+    nearest(saved, Place { path: place.path, edition: file.edition })?.fate == :visible
+  }
+
+  prove loaded.visible.get(place.path)?.edition == image.visible.get(place.path)?.edition
+  prove loaded.trace(place)?.fate == image.trace(place)?.fate
+}
+
+proof fn saving_records(
+  parent: Contents,
+  added: [Layer],
+  id: Int,
+  built: Contents,
+  rows: [SavedTrace],
+) {
+  require is_submitted(parent, added, id, built, rows)
+  claim rows.all_distinct(row => row.trace.place())
+  claim every row in rows {
+    row.image_id == id
+      and row.was == parent.trace(row.trace.place())?.fate
+      and built.trace(row.trace.place()) is some(trace)
+      and row.trace.as_trace() == with_id(trace, id)
+  }
+
+  claim every place: Place {
+    built.trace(place) == parent.trace(place) or any row in rows { row.trace.place() == place }
+  }
+}
