@@ -1,7 +1,7 @@
-// Proves that an image's contents can be had from the differences that its lineage saved. None of
-// this runs. The spec functions say what the SQL in src/traces.stet is meant to do, and that it
-// does so is only tested.
-import ./contents { Contents, Place }
+// Proves that an image's contents and counts can be had from the differences that its lineage
+// saved. None of this runs. The spec functions say what the SQL in src/traces.stet is meant to do,
+// and that it does so is only tested.
+import ./contents { Contents, Fate, Place }
 import ./layers { Layer }
 import ./trace_rows { SavedTrace, TraceRow, contents_of, to_save, unsaved_image, with_id }
 
@@ -23,6 +23,12 @@ spec fn is_highest(row: SavedTrace, saved: [SavedTrace]) -> Bool {
   every other in saved {
     if other.trace.place() == row.trace.place() { other.image_id <= row.image_id }
   }
+}
+
+// What `traces.tallies` adds up for one fate.
+spec fn tally(saved: [SavedTrace], editions: [Text], fate: Fate) -> Int {
+  saved.count(row => editions.has(row.trace.edition) and row.trace.fate == fate)
+    - saved.count(row => editions.has(row.trace.edition) and row.was == fate)
 }
 
 // ## What's true of the rows
@@ -53,9 +59,15 @@ spec fn is_in_order(saved: [SavedTrace]) -> Bool {
   }
 }
 
+// Each row's `was` is the fate in the last row before it about the same place.
+spec fn is_chained(saved: [SavedTrace]) -> Bool {
+  every at, row in saved { row.was == nearest(saved[..at], row.trace.place())?.fate }
+}
+
 // Whether these rows hold just these contents.
 spec fn holds(saved: [SavedTrace], image: Contents) -> Bool {
   is_in_order(saved)
+    and is_chained(saved)
     and (every row in saved {
       row.trace.origin_image != unsaved_image and row.trace.placed_image != unsaved_image
     })
@@ -125,9 +137,45 @@ pub proof fn an_image_reads_back(
   }
 
   prove is_in_order(saved)
+  prove every at, row in rows {
+    row.was == nearest(inherited + rows[..at], row.trace.place())?.fate
+  } by {
+    nearest_of_both(inherited, rows[..at], row.trace.place())
+  }
+
+  chains_join(inherited, rows)
   prove every place: Place { loaded.trace(place) == nearest(saved, place)?.as_trace() } by {
     loading_restores(saved, selected, loaded, built, place)
   }
+}
+
+// The sums over a lineage count the image's files of those editions that met that fate.
+pub proof fn tallies_are_counts(
+  saved: [SavedTrace],
+  image: Contents,
+  editions: [Text],
+  fate: Fate,
+) {
+  require holds(saved, image)
+  claim tally(saved, editions, fate) == image.shipped.entry_list()
+    .count(entry => editions.has(entry.key.edition) and image.trace(entry.key)?.fate == fate)
+
+  entries = image.shipped.entry_list()
+  places = entries.map(entry => entry.key)
+  prove every row in saved { nearest(saved, row.trace.place()) is not none }
+  prove every row in saved { places.has(row.trace.place()) }
+  tally_counts_places(saved, places, editions, fate)
+}
+
+// A report never calls a flagged file buried or replaced, or leaves the image out, while it's
+// visible.
+pub proof fn no_visible_file_is_missed(saved: [SavedTrace], image: Contents, editions: [Text]) {
+  require holds(saved, image)
+  claim (tally(saved, editions, :visible) > 0)
+    == any _, file in image.visible { editions.has(file.edition) }
+
+  tallies_are_counts(saved, image, editions, :visible)
+  contents.visible_files_are_traced(image)
 }
 
 // ## Lemmas
@@ -190,5 +238,45 @@ proof fn saving_records(
 
   claim every place: Place {
     built.trace(place) == parent.trace(place) or any row in rows { row.trace.place() == place }
+  }
+}
+
+proof fn chains_join(first: [SavedTrace], second: [SavedTrace]) {
+  require is_chained(first)
+  require every at, row in second {
+    row.was == nearest(first + second[..at], row.trace.place())?.fate
+  }
+
+  claim is_chained(first + second)
+
+  prove every at in 0..first.size { (first + second)[..at] == first[..at] }
+  prove every at in first.size..first.size + second.size {
+    (first + second)[..at] == first + second[..at - first.size]
+  }
+}
+
+spec fn is_counted(saved: [SavedTrace], place: Place, editions: [Text], fate: Fate) -> Bool {
+  editions.has(place.edition) and nearest(saved, place)?.fate == fate
+}
+
+// Each row changes the fate of one place, and the tally by just as much.
+proof fn tally_counts_places(saved: [SavedTrace], places: [Place], editions: [Text], fate: Fate) {
+  require is_chained(saved), places.all_distinct(place => place)
+  require every row in saved { places.has(row.trace.place()) }
+  claim tally(saved, editions, fate)
+    == places.count(place => is_counted(saved, place, editions, fate))
+
+  if saved.last() is some(last) {
+    before = saved[..saved.size - 1]
+    prove every at in 0..before.size { before[..at] == saved[..at] }
+    tally_counts_places(before, places, editions, fate)
+    if places.find_where(place => place == last.trace.place()) is some(at) {
+      count_differs_at(
+        places,
+        at,
+        place => is_counted(before, place, editions, fate),
+        place => is_counted(saved, place, editions, fate),
+      )
+    }
   }
 }
