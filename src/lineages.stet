@@ -1,6 +1,7 @@
 // Proves that an image's contents and counts can be had from the differences that its lineage
 // saved. None of this runs. The spec functions say what the SQL in src/traces.stet is meant to do,
 // and that it does so is only tested.
+import ./clearance { FlagTerms, Sighting, judge }
 import ./contents { Contents, Fate, Place }
 import ./layers { Layer }
 import ./trace_rows { SavedTrace, TraceRow, contents_of, to_save, unsaved_image, with_id }
@@ -176,6 +177,36 @@ pub proof fn no_visible_file_is_missed(saved: [SavedTrace], image: Contents, edi
 
   tallies_are_counts(saved, image, editions, :visible)
   contents.visible_files_are_traced(image)
+}
+
+// An image isn't cleared while a flagged file is visible, whichever ancestor's row records that
+// file.
+pub proof fn no_exposed_image_is_cleared(
+  saved: [SavedTrace],
+  image: Contents,
+  selected: [TraceRow],
+  flags: [FlagTerms],
+  sightings: [Sighting],
+) {
+  require holds(saved, image), is_selected(selected, saved)
+  require every row in selected {
+    if any flag in flags { flag.editions.has(row.edition) } {
+      sightings.has(Sighting { edition: row.edition, fate: row.fate })
+    }
+  }
+
+  claim every flag in flags {
+    every _, file in image.visible {
+      if not flag.is_withdrawn and flag.editions.has(file.edition) {
+        not judge(flags, sightings).cleared
+      }
+    }
+  }
+
+  highest_is_nearest(selected, saved)
+  prove every path, file in image.visible {
+    nearest(saved, Place { path, edition: file.edition })?.fate == :visible
+  }
 }
 
 // ## Lemmas
