@@ -77,7 +77,8 @@ test "an image has at most 500 layers, with those that it inherits" {
     os = add_team("os")
     base = add_image(os, "base", none, List.filled(499, List<Text>()))
     expect submit(os, "a", base, [[], []]).text_at("code") == "too_large"
-    expect submit(os, "a", base, [[]]).status() == 201
+    full = add_image(os, "a", base, [[]])
+    expect submit(os, "b", full, [[]]).text_at("code") == "too_large"
   })
 }
 
@@ -153,6 +154,16 @@ test "a file keeps its origin through copies of copies, and only what's visible 
   })
 }
 
+test "a copy leaves behind the editions that have been replaced" {
+  with_server(() => {
+    // One of the two orders has the replaced edition sort after the visible one.
+    (first, second) = each(("bad", "good"), ("good", "bad"))
+    base = add_image(admin(), "base", none, [[put("/ssl", first)], [put("/ssl", second)]])
+    app = add_image(admin(), "app", none, [[copy_from(base, "/", "/opt")]])
+    expect column(admin().get("/images/{app}/files"), "edition") == [digest(second)]
+  })
+}
+
 // ## Flags
 
 test "only maintainers raise and withdraw flags" {
@@ -173,7 +184,31 @@ test "only maintainers raise and withdraw flags" {
   })
 }
 
+test "a retry doesn't raise a flag twice, even if a reply is lost" {
+  with_server(() => {
+    maintainer = admin().with_header("idempotency-key", "k")
+    _ = simulate(only: [:lost_reply], () => raise_flag(maintainer, ["bad"]))
+    expect raise_flag(maintainer, ["bad"]).status() == 201
+    expect admin().get("/flags").int_at("items.size") == 1
+  })
+}
+
 // ## Clearance
+
+test "a flag has at most 500 editions, and any one of them blocks clearance" {
+  with_server(() => {
+    texts = List.filled_by(501, n => "edition {n}")
+    expect raise_flag(admin(), texts.map(text => text[..])).status() == 400
+
+    flag = add_flag(texts[..500].map(text => text[..]))
+    for at in [0, 1, 499] {
+      image = add_image(admin(), "app {at}", none, [[put("/ssl", texts[at])]])
+      expect admin().get("/images/{image}/clearance").json_at("cleared") == "false"
+    }
+
+    expect admin().get("/flags/{flag}/images?status=visible").int_at("items.size") == 3
+  })
+}
 
 test "an image isn't cleared while a flagged file is visible, under any name" {
   with_server(() => {
@@ -578,7 +613,11 @@ test "the server agrees with a plain model" (seed: u64) {
       expect_same_clearance(build, flags)
     }
 
-    flags.extend([flag_on(["bad", "worse"]), flag_on(["worse"])])
+    // Until the third is raised, "worse" is only flagged as a second edition.
+    flags.push(flag_on(["bad", "worse"]))
+    for build in builds { expect_same_clearance(build, flags) }
+
+    flags.push(flag_on(["worse"]))
     edit withdrawn = flags[rng.below(3)]
     expect admin().post("/flags/{withdrawn.id}/withdraw", "").status() == 200
     withdrawn.is_withdrawn = true
