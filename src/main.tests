@@ -6,6 +6,7 @@ import sql
 import tasks
 import server/access_test { Customer }
 import server/db { Schema }
+import server/request_search
 import server/scenarios { Reply, TestClient, anonymous, kill, start, wait }
 import server/test_db
 import ./client {
@@ -323,6 +324,42 @@ test "a flag misses no image that's submitted at the same time" {
   })
 }
 
+type Onlooker = asks_clearance | builds_on_it | copies_from_it
+
+// Tries again and again to use the first image, which may not be there yet.
+fn use_first_image(onlooker: Onlooker) -> Reply {
+  for _ in 0..100 {
+    (reply, not_yet) = match onlooker {
+      :asks_clearance => (admin().get("/images/1/clearance"), 404)
+      :builds_on_it => (submit(admin(), "app", 1, [[hide("/lib")]]), 422)
+      :copies_from_it => (submit(admin(), "app", none, [[copy_from(1, "/lib", "/opt")]]), 422)
+    }
+
+    if reply.status() != not_yet { return reply }
+  }
+
+  panic("the image never appeared")
+}
+
+test "nobody sees part of an image that's being saved" {
+  set_time_limit(2m)
+  with_server(() => {
+    (flag, onlooker) = (add_flag(["bad"]), each(Onlooker.all))
+    replies = simulate(only: [], () => tasks.map_index(2, at => match at {
+      0 => submit(admin(), "base", none, [[put("/lib/ssl", "bad")]])
+      else => use_first_image(onlooker)
+    }))
+
+    expect replies[0].int_at("id") == 1
+    statuses = column(admin().get("/flags/{flag}/images"), "status")
+    match onlooker {
+      :asks_clearance => expect replies[1].json_at("cleared") == "false"
+      :builds_on_it => expect statuses == ["visible", "buried"]
+      :copies_from_it => expect statuses == ["visible", "visible"]
+    }
+  })
+}
+
 test "submissions at the same time can't pass a team's quota together" {
   test_db.run(main, database.Migrations.steps, settings: ["QUOTA_MB=1"], () => {
     (os, web) = (add_team("os"), add_team("web"))
@@ -459,6 +496,11 @@ fn set_up_team(name: Str) -> Customer {
 test "no route lets a team touch flags, accounts or others' images, or anyone change an image" {
   set_time_limit(5m)
   access_test.run(with_shell_image, set_up_team, [:shared("/*")], read_rows: test_db.rows)
+}
+
+test "no request panics, breaks a rule of the database or gets a 500" (seed: request_search.Seed) {
+  set_time_limit(5m)
+  request_search.run(with_shell_image, seed, set_up_team, requests: 100)
 }
 
 // ## Against a plain model
