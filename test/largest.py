@@ -39,3 +39,10 @@ with running() as service:
     assert [file["edition"] for file in service.get(f"/images/{slim}/files")["items"]] == [digest("good")]
     assert len(service.get(f"/flags/{flag}/images/{moved}/files")["items"]) == 1000
     assert len(service.get(f"/images/{base}/layers/1")["changes"]) == 500
+
+    # Paths fill an image long before files do. A file that's put counts its path twice, since that's
+    # also its origin's, so 32,768 of the longest come to just 64 MiB. No one body can hold them all.
+    longest = [put(f"/{n:01023}", "good") for n in range(32_768)]
+    half = service.add_image("half", None, [longest[:16_384]])
+    full = service.add_image("full", half, [longest[16_384:]])
+    assert service.submit("over", full, [[put("/a", "good")]], status=422)["code"] == "too_large"
