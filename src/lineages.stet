@@ -140,11 +140,8 @@ pub proof fn an_image_reads_back(
   prove is_in_order(saved)
   prove every at, row in rows {
     row.was == nearest(inherited + rows[..at], row.trace.place())?.fate
-  } by {
-    nearest_of_both(inherited, rows[..at], row.trace.place())
   }
 
-  chains_join(inherited, rows)
   prove every place: Place { loaded.trace(place) == nearest(saved, place)?.as_trace() } by {
     loading_restores(saved, selected, loaded, built, place)
   }
@@ -176,7 +173,6 @@ pub proof fn no_visible_file_is_missed(saved: [SavedTrace], image: Contents, edi
     == any _, file in image.visible { editions.has(file.edition) }
 
   tallies_are_counts(saved, image, editions, :visible)
-  contents.visible_files_are_traced(image)
 }
 
 // An image isn't cleared while a flagged file is visible, whichever ancestor's row records that
@@ -201,11 +197,6 @@ pub proof fn no_exposed_image_is_cleared(
         not judge(flags, sightings).cleared
       }
     }
-  }
-
-  highest_is_nearest(selected, saved)
-  prove every path, file in image.visible {
-    nearest(saved, Place { path, edition: file.edition })?.fate == :visible
   }
 }
 
@@ -246,9 +237,6 @@ proof fn loading_restores(
   prove if loaded.visible.get(place.path) is some(file) {
     nearest(saved, Place { path: place.path, edition: file.edition })?.fate == :visible
   }
-
-  prove loaded.visible.get(place.path)?.edition == image.visible.get(place.path)?.edition
-  prove loaded.trace(place)?.fate == image.trace(place)?.fate
 }
 
 proof fn saving_records(
@@ -272,20 +260,6 @@ proof fn saving_records(
   }
 }
 
-proof fn chains_join(first: [SavedTrace], second: [SavedTrace]) {
-  require is_chained(first)
-  require every at, row in second {
-    row.was == nearest(first + second[..at], row.trace.place())?.fate
-  }
-
-  claim is_chained(first + second)
-
-  prove every at in 0..first.size { (first + second)[..at] == first[..at] }
-  prove every at in first.size..first.size + second.size {
-    (first + second)[..at] == first + second[..at - first.size]
-  }
-}
-
 spec fn is_counted(saved: [SavedTrace], place: Place, editions: [Text], fate: Fate) -> Bool {
   editions.has(place.edition) and nearest(saved, place)?.fate == fate
 }
@@ -299,7 +273,6 @@ proof fn tally_counts_places(saved: [SavedTrace], places: [Place], editions: [Te
 
   if saved.last() is some(last) {
     before = saved[..saved.size - 1]
-    prove every at in 0..before.size { before[..at] == saved[..at] }
     tally_counts_places(before, places, editions, fate)
     if places.find_where(place => place == last.trace.place()) is some(at) {
       count_differs_at(
