@@ -149,3 +149,19 @@ pub proof fn hiding_is_exact(stack: [Layer], top: Layer, directory: Text, path: 
   claim file_at(stack + [top], path)
     == if path == directory or is_beneath(path, directory) { none } else { file_at(stack, path) }
 }
+
+// An image is built on its parent's visible files, and not on each of its ancestors' layers. That
+// gives the same files as one stack of all their layers would.
+pub proof fn a_parent_stands_for_its_layers(
+  inherited: [Layer],
+  parent: Layer,
+  added: [Layer],
+  path: Text,
+) {
+  require parent.files.get(path) == file_at(inherited, path)
+  claim file_at([parent] + added, path) == file_at(inherited + added, path)
+
+  if added.size > 0 {
+    a_parent_stands_for_its_layers(inherited, parent, added[..added.size - 1], path)
+  }
+}
