@@ -24,6 +24,7 @@
    that still has to be rebuilt.
 6. An image is saved whole or not at all, and never changes afterward.
 7. Only maintainers raise or withdraw flags, and no team submits an image in another's name.
+8. A flag is never deleted, and nothing about it changes except that it can be withdrawn, once.
 
 ## Other rules
 
@@ -35,8 +36,9 @@
 - A copy takes visible files only. A directory is merged into `to`, and a file takes `to` as its full
   path. A copy that finds nothing gets 422.
 - Putting the same bytes again gives them a new origin, which is the layer that did it.
+- A buried or replaced file is reported as it was when that edition was last put at that path.
 - A flag's `file` is only a label. Its editions decide what matches.
-- A withdrawn flag no longer blocks clearance, but its reports can still be read. It can't be restored.
+- A withdrawn flag no longer blocks clearance, but its reports can still be read.
 - To rebuild an image, its owner submits another with the same name. An exposed image leaves the
   rebuild order once the newest of that owner and name isn't exposed. It stays in the flag's report,
   and stays uncleared.

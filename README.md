@@ -58,27 +58,49 @@ files': visible, then buried, then replaced. NOTES.md has the finer rules, and t
 
 ## What's proved
 
-These cover the calculations, for any input. They don't cover the SQL that feeds them or saves their
-answers, or the code that joins them up.
+These cover the calculations, for any input, whenever a calculation doesn't panic. They don't cover
+the SQL that feeds them or saves their answers, or the handlers that join them up.
 
-- The nearest layer that mentions a path decides what's there. Hiding a directory hides everything
-  inherited beneath it, and nothing else (src/layers.stet).
+- The nearest layer that mentions a path decides what's there, however the layers are split between
+  an image and its parents. Hiding a directory hides everything inherited beneath it, and nothing
+  else (src/layers.stet).
 - A list of changes that's accepted writes and hides exactly what it says. A copy keeps the edition
   and the origin of each file that was found at its source (src/changes.stet).
-- No file that a layer shipped is forgotten, each is called visible, buried or replaced by what's at
-  its path in the end, and every difference from the parent is listed for saving (src/contents.stet).
+- A list of changes is refused exactly when it writes a path twice, writes beneath one of its own
+  files or at /, copies nothing, or copies to a path that isn't allowed. The refusal names a change
+  that has that problem. Which paths are allowed is only tested, as are the limits on size.
+- No file that a layer shipped is forgotten, and each is called visible, buried or replaced by what's
+  at its path in the end. Whichever it is, its origin and placing layer are those of the last file of
+  that edition that was put at that path (src/contents.stet).
+- Saving only an image's differences loses nothing, in a lineage of any length. Taking the nearest
+  row for each path and edition gives back every file's fate, origin and placing layer, and adding up
+  `fate` less `was` gives the number of flagged files with each fate (src/lineages.stet). That proof
+  uses the real code that makes and loads rows, but a description of the two queries.
 - An image is cleared exactly when none of the visible editions that were found in it has a flag in
-  force, among the flags that were found (src/clearance.stet).
+  force, among the flags that were found. Its `flags` are just those in force whose editions were
+  found, each with the worst fate (src/clearance.stet).
 - Of the exposed images that were found, each that still needs rebuilding gets the earliest wave
-  that's after all such images that it's directly built from (src/rebuilds.stet).
+  that's after all such images that it's directly built from. `after` has those images, and no
+  others (src/rebuilds.stet).
 
 ## What's only tested
 
-- Saving and finding files, flags and exposed images, each report's statuses and counts, and which
-  submissions are refused. The whole server is compared with a plain model, on random images.
-- That an image is saved whole or not at all, despite crashes, lost replies and callers at once.
-- Who may do what, and the limits. test/ runs the built program on the largest image, and on about
-  3,000 images in a lineage 500 layers deep.
+- That the SQL does what those proofs suppose: saving and finding files, lineages, flags and exposed
+  images, and choosing a report's status and files. The whole server is compared with a plain model,
+  on two teams' random images and three flags, one of which is withdrawn.
+- That an image is saved whole or not at all, despite crashes and lost replies, and that callers at
+  the same time never see part of one. The gate tries a sample of the faults and orders.
+- Who may do what, that no route adds rows to a saved image, and that generated requests get no 500.
+- The limits. test/ runs the built program on the largest images, and on about 3,000 images in a
+  lineage 500 layers deep.
 
-At run time, the database checks that an image is newer than all that it's built from, which rules
-out a cycle.
+## What's checked at run time
+
+The database refuses these, whichever program sends them:
+
+- Updating or deleting any row of an image, its layers, its lineage, its dependencies or its files.
+- Deleting a flag, or changing it in any way but to withdraw it.
+- An image that isn't newer than all that it's built from, which rules out a cycle.
+
+It doesn't stop a `truncate`, or another program from adding rows to a saved image. In this program,
+the compiler checks that only the five functions listed in src/main.stet write to the database.
