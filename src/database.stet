@@ -114,5 +114,13 @@ pub Migrations is db.Schema {
         """,
     ).ignorable(),
     db_rules.on_delete("flag_is_kept", "flag", "false").ignorable(),
+
+    // Postgres samples rows, so it mostly sees large images. Left to itself, it expects every image
+    // to be one, and reads the whole table to find a few files. This says to expect 1,000 rows
+    // each.
+    db.step(
+      "expect_small_images",
+      "alter table trace alter column image_id set (n_distinct = -0.001); analyze trace",
+    ).ignorable(),
   ]
 }
