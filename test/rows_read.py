@@ -3,15 +3,12 @@
 
 It counts the rows that Postgres reads, which unlike a time is the same on every machine.
 """
-import os
-import subprocess
 import sys
-import time
 from pathlib import Path
 
 sys.dont_write_bytecode = True
 sys.path.insert(0, str(Path(__file__).parent / "support"))
-from service import copy, put, running
+from service import copy, put, running, sql, wait_until
 
 # The large images have 300,000 rows between them, and the small ones a few hundred.
 MOST_ROWS = 1000
@@ -20,19 +17,11 @@ MOST_ROWS = 1000
 REPEATS = 8
 
 
-def sql(statement):
-    command = ["psql", "-XAtc", statement, os.environ["DATABASE_URL"]]
-    return subprocess.run(command, check=True, stdout=subprocess.PIPE, text=True).stdout
-
-
 def traces_read():
     # A connection reports the last of its counts as it closes.
     others = """select count(*) from pg_stat_activity where datname = current_database()
         and backend_type = 'client backend' and pid <> pg_backend_pid()"""
-    deadline = time.monotonic() + 60
-    while int(sql(others)) > 0:
-        assert time.monotonic() < deadline, "the server's connections didn't close"
-        time.sleep(0.05)
+    wait_until(lambda: int(sql(others)) == 0, "the server's connections didn't close")
     return int(sql("""select seq_tup_read
         + (select sum(idx_tup_read) from pg_stat_user_indexes where relname = 'trace')
         from pg_stat_user_tables where relname = 'trace'"""))

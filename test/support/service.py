@@ -1,4 +1,4 @@
-"""Starts the built program for a script, and calls it as the admin."""
+"""Starts the built program for a script, calls it, and looks in its database."""
 import contextlib
 import hashlib
 import json
@@ -54,6 +54,10 @@ class Service:
     def add_image(self, name, parent, layers):
         return self.submit(name, parent, layers, 201)["id"]
 
+    def add_team(self, name):
+        account = self.call("/accounts", {"name": name, "role": "team"}, 201)["id"]
+        return Service(self.call(f"/accounts/{account}/token", {}, 201)["token"])
+
     def add_flag(self, texts):
         flag = {"file": "libssl", "reason": "It leaks keys.", "editions": list(map(digest, texts))}
         return self.call("/flags", flag, 201)["id"]
@@ -79,3 +83,18 @@ def wait_until_ready(server):
         except OSError:
             assert server.poll() is None and time.monotonic() < deadline, "the server didn't start"
             time.sleep(0.1)
+
+
+def wait_until(test, complaint):
+    deadline = time.monotonic() + 60
+    while not test():
+        assert time.monotonic() < deadline, complaint
+        time.sleep(0.05)
+
+
+def psql(*arguments):
+    return ["psql", "-qXAt", "-v", "ON_ERROR_STOP=1", *arguments, os.environ["DATABASE_URL"]]
+
+
+def sql(statement):
+    return subprocess.run(psql("-c", statement), check=True, stdout=subprocess.PIPE, text=True).stdout
