@@ -11,6 +11,12 @@ sys.dont_write_bytecode = True
 sys.path.insert(0, str(Path(__file__).parent / "support"))
 from service import psql, put, running, sql, wait_until
 
+# Half of the database's connections. Each submission may also have a whole image in memory.
+MOST_UNDER_WAY = 8
+
+# What holds a submission up as it reads its parent, as it begins to save, and as it ends.
+LOCKS = ["lock trace", "lock usage in share mode", "lock trace in share mode"]
+
 
 @contextlib.contextmanager
 def holding(lock):
@@ -33,7 +39,7 @@ def crowd(senders, parent, lock):
         with holding(lock):
             sent = [pool.submit(team.add_image, "app", parent, [[put("/a", "a")]]) for team in senders]
             wait_until(lambda: held_up() > 0, "no submission began")
-            time.sleep(2)  # For the rest to arrive.
+            time.sleep(1)  # For the rest to arrive.
             yield
         assert len({each.result() for each in sent}) == len(senders)
 
@@ -45,3 +51,11 @@ with running() as admin:
     with crowd([busy] * 30, base, "update usage set bytes = bytes"):
         assert other.get(f"/images/{base}/clearance")["cleared"]
         other.add_image("app", base, [[]])
+
+    teams = [admin.add_team(f"team-{n}") for n in range(30)]
+    for lock in LOCKS:
+        for senders in (teams, teams[:5] * 6, teams[:1] * 30):
+            with crowd(senders, base, lock):
+                assert held_up() <= MOST_UNDER_WAY, f"{held_up()} were under way, held by: {lock}"
+                assert other.get(f"/images/{base}")["name"] == "base"
+                admin.add_flag(["unused"])
