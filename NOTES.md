@@ -47,6 +47,8 @@
 - `introduces_fault` in the rebuild order means that the image's own layers put a flagged file that's
   still visible, so a new base won't be enough.
 - Images are never deleted. An account that would pass its quota gets 403.
+- Submissions take turns. Each copy of the service works on 8 at once, and on 2 of one account's. One
+  that has waited 3 minutes gets 503, and nothing of it is saved.
 - Any maintainer can issue a token for any account.
 - An image has at most 500 layers, 200,000 files and 64 MiB of paths, counting what it inherits, what's
   buried or replaced, and the paths of origins. A submission has at most 32 MiB, writes at most that

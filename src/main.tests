@@ -103,6 +103,16 @@ test "a retry doesn't add an image twice, even if a reply is lost" {
   })
 }
 
+test "a key adds one image for each team, even if it's sent several times at once" {
+  with_server(() => {
+    teams = ["os", "web"].map(name => add_team(name).with_header("idempotency-key", "k"))
+    ids = tasks.map_index(6, at => add_image(teams[at % 2], "base", none, [[put("/a", "x")]]))
+    expect ids[0] != ids[1] and ids[2..] == ids[..4]
+    expect submit(teams[0], "other", none, [[]]).text_at("code") == "key_reused"
+    expect admin().get("/images").int_at("items.size") == 2
+  })
+}
+
 // ## Contents
 
 test "an image's files are its parents', with its own layers on top" {

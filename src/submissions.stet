@@ -1,24 +1,60 @@
 // Submitting an image. It's saved in one transaction, and nothing changes it afterward.
+import error
 import sql { Row }
+import type_parts
 import server/db { Tx }
 import server/http { Created, SignedIn }
+import server/repeats
 import server/row
-import server/verbs { Verbs }
+import server/verbs
 import ./access
 import ./builds { Build, NewImage }
 import ./images { Image }
 import ./quota
 import ./traces
+import ./turns
 
 // The largest image takes seconds, so it gets more than the usual time and memory.
-const options = http.Options { max_body: 32 << 20, cpu: 20s, time_limit: 3m, memory: 2 << 30 }
-
-pub fn add_routes(edit router: http.Router<Text>) {
-  router.with(options, large => large.change_after("POST /images", prepare, save))
+const options = http.Options {
+  max_body: 32 << 20,
+  cpu: 20s,
+  time_limit: turns.max_wait + 3m,
+  memory: 2 << 30,
 }
 
-fn prepare(_: SignedIn<Text>, take _key: http.CallKey, new: NewImage) -> Build {
-  builds.prepare(new)
+pub fn add_routes(edit router: http.Router<Text>) {
+  route: Route = "POST /images"
+  router.with(options, large => large.writes(route.planned, submit))
+}
+
+// This takes its own steps, since no verb lets one turn cover both the work and the transaction.
+fn submit(call: http.Call<SignedIn<Text>>) -> http.Response {
+  key = repeats.key_sent(call)
+  turns.in_turn(() => {
+    build = builds.prepare(call.inputs<Inputs>().new)
+    verbs.change_once<http.Router<Text>, SignedIn<Text>, Inputs, Created<Image>, error.Error>(
+      call,
+      key,
+      :optional,
+      (caller, tx) => save(caller, edit tx, build),
+    )
+  })
+}
+
+data Inputs { new: NewImage }
+
+// The route's method and path, which are checked against its inputs when the program is built.
+type Route { planned: read http.Planned<http.Writes, SignedIn<Text>> }
+
+Route is FromLiteral<()> {
+  fn plan(pieces: [Str], _known: [type_parts.Nothing?]) -> http.Planned<http.Writes, SignedIn<Text>>
+      fails type_parts.Refused {
+    http.plan<http.Writes, Text, SignedIn<Text>>(pieces[0], [], http.taken_by<Inputs>)
+  }
+
+  fn fill(plan: http.Planned<http.Writes, SignedIn<Text>>, .._holes: ()) -> Route {
+    Route { planned: plan }
+  }
 }
 
 // All that the image is built from has already been saved, so its id is above theirs.
