@@ -38,6 +38,13 @@ test "only maintainers hand out tokens, and a new token ends the last one" {
   })
 }
 
+test "no token is issued for the admin, since that couldn't end ADMIN_TOKEN" {
+  with_server(() => {
+    expect admin().post("/accounts/1/token", "").status() == 409
+    expect admin().get("/accounts").status() == 200
+  })
+}
+
 // ## Images
 
 test "an image belongs to the team that submitted it, and every account can read it" {
