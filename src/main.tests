@@ -11,7 +11,7 @@ import server/scenarios { Reply, TestClient, anonymous, kill, start, wait }
 import server/test_db
 import ./client {
   add_account, add_flag, add_image, add_team, admin, admin_token, column, copy_from, digest, hide,
-  put, raise_flag, submit,
+  put, raise_flag, submit, with_token,
 }
 import ./model { Build, Edit, Entry, Flag, Names }
 
@@ -42,6 +42,31 @@ test "no token is issued for the admin, since that couldn't end ADMIN_TOKEN" {
   with_server(() => {
     expect admin().post("/accounts/1/token", "").status() == 409
     expect admin().get("/accounts").status() == 200
+  })
+}
+
+test "each account has just one token that works, whichever are issued" (seed: u64) {
+  with_server(() => {
+    // Each account's tokens, from the oldest.
+    var tokens: List<List<TestClient>> = [
+      [admin()],
+      [add_team("web")],
+      [add_account("runtime", "maintainer")],
+    ]
+    var rng = random.new(seed)
+    for _ in 0..6 {
+      at = rng.below(tokens.size)
+      maintainer = tokens[[0, 2][rng.below(2)]].last() else panic("each has a token")
+      reply = maintainer.post("/accounts/{at + 1}/token", "")
+      if reply.status() == 201 {
+        tokens[at].push(with_token("account {at + 1}", reply.text_at("token")))
+      }
+
+      for issued in tokens {
+        expect issued.map(each => each.get("/accounts").status())
+          == List.filled(issued.size - 1, 401) + [200]
+      }
+    }
   })
 }
 
