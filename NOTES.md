@@ -25,6 +25,7 @@
 6. An image is saved whole or not at all, and never changes afterward.
 7. Only maintainers raise or withdraw flags, and no team submits an image in another's name.
 8. A flag is never deleted, and nothing about it changes except that it can be withdrawn, once.
+9. An account has at most one token that works. The admin's is ADMIN_TOKEN.
 
 ## Other rules
 
@@ -49,7 +50,7 @@
 - Images are never deleted. An account that would pass its quota gets 403.
 - Submissions take turns. Each copy of the service works on 8 at once, and on 2 of one account's. One
   that has waited 3 minutes gets 503, and nothing of it is saved.
-- Any maintainer can issue a token for any account.
+- Any maintainer can issue a token for any account but the admin's, which gets 409.
 - An image has at most 500 layers, 200,000 files and 64 MiB of paths, counting what it inherits, what's
   buried or replaced, and the paths of origins. A submission has at most 32 MiB, writes at most that
   many files and paths, and copies from at most 1,000 places.

@@ -37,7 +37,7 @@ All but /healthz need a bearer token. ADMIN_TOKEN is the first maintainer's.
 | Route | What it does |
 |-|-|
 | `POST /accounts` | A maintainer adds an account, with a `name`, and `team` or `maintainer` as its `role` |
-| `POST /accounts/:id/token` | A maintainer issues its token, which ends the last one |
+| `POST /accounts/:id/token` | A maintainer issues its token, which ends the last one. For the admin's, change ADMIN_TOKEN |
 | `POST /images` | Submits an image, which the caller then owns |
 | `POST /flags`, `POST /flags/:id/withdraw` | A maintainer raises or withdraws a flag |
 | `GET /accounts`, `/images?owner=&name=`, `/flags` | Lists them |
@@ -101,6 +101,7 @@ The database refuses these, whichever program sends them:
 - Updating or deleting any row of an image, its layers, its lineage, its dependencies or its files.
 - Deleting a flag, or changing it in any way but to withdraw it.
 - An image that isn't newer than all that it's built from, which rules out a cycle.
+- A token for the admin, who only has ADMIN_TOKEN.
 
 It doesn't stop a `truncate`, or another program from adding rows to a saved image. In this program,
 the compiler checks that only the five functions listed in src/main.stet write to the database.

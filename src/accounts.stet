@@ -34,6 +34,10 @@ fn add_account(maintainer: Staff<Text>, edit tx: Tx, new: NewAccount) -> Created
 
 // The account's last token stops working. `must_change` fails with 404 if no row matches.
 fn replace_token(maintainer: Staff<Text>, edit tx: Tx, id: Int) -> http.Response {
+  if id == access.admin_id {
+    fail error.conflict("To replace the admin's token, change ADMIN_TOKEN.", code: "admin_token")
+  }
+
   token = auth.new_token()
   tx.must_change(
     "update {access.editable_accounts(maintainer)} set token_hash = {token.hash} where id = {id}"

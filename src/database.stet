@@ -122,5 +122,14 @@ pub Migrations is db.Schema {
       "expect_small_images",
       "alter table trace alter column image_id set (n_distinct = -0.001); analyze trace",
     ).ignorable(),
+
+    // The admin's only token is ADMIN_TOKEN, so that changing it shuts out whoever had the last.
+    db.step(
+      "admin_has_no_stored_token",
+      """
+        update account set token_hash = null where id = 1;
+        alter table account add constraint admin_has_no_stored_token check (id <> 1 or token_hash is null)
+        """,
+    ).ignorable(),
   ]
 }

@@ -489,6 +489,18 @@ test "the database lets a flag be withdrawn, but not changed, removed or restore
   })
 }
 
+test "an upgrade ends any stored token of the admin's, and the database refuses another" {
+  earlier: List<Sql> = [
+    "insert into account (name, role) values ('web', 'team')",
+    "update account set token_hash = name::bytea",
+  ]
+
+  test_db.run(main, database.Migrations.steps[..20], inserts: earlier, () => {
+    expect test_db.rows("select name from account where token_hash is not null") == [["web"]]
+    expect breaks("admin_has_no_stored_token", "update account set token_hash = 'a' where id = 1")
+  })
+}
+
 // ## Roles
 
 // The id of an image that's there before any team is.
