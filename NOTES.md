@@ -2,9 +2,18 @@
 
 ## Open questions about the spec
 
+- **Should an image wait for the newest build of its base?** Here it waits for the very build that it
+  was made from, and every exposed build has a step of its own. Say that `app` is on an old `base`,
+  and the newest `base` has moved onto an exposed `os`. Then `app` can be in the same wave as that
+  `base`, or an earlier one, and its owner may have to rebuild twice. One step for each owner and name
+  would avoid that, but names can depend on each other in a circle, which would need a rule.
+- **What if a file is copied onto a directory?** Here it takes the directory's place, and buries all
+  that was in it. Docker's `COPY` would put it inside. So a team that sends `"to": "/usr/lib"` and
+  not the file's full path can get an image cleared that really exposes a fault. It could get 422.
 - **What is an edition?** Here it's the SHA-256 digest of a file's bytes. A flag matches those bytes
   under any name, even where a team added them itself and didn't copy them. So a flag on very
-  common bytes, such as an empty file, matches widely.
+  common bytes, such as an empty file, matches widely. Digests and lists of changes are taken on
+  trust, since the service never sees an image's bytes.
 - **Is clearing something that a person does?** Here it isn't. It's worked out on every request, so
   a new flag takes a clearance away at once. A file that's only buried or replaced doesn't block it.
 - **Are a team's images private?** Here they aren't. Every account can read, build on and copy from
@@ -47,7 +56,8 @@
   not the fault came from them.
 - `introduces_fault` in the rebuild order means that the image's own layers put a flagged file that's
   still visible, so a new base won't be enough.
-- Images are never deleted. An account that would pass its quota gets 403.
+- Images are never deleted. An account that would pass its quota gets 403. What it has stored is an
+  estimate, and the database may take half as much again.
 - Submissions take turns. Each copy of the service works on 8 at once, and on 2 of one account's. One
   that has waited 3 minutes gets 503, and nothing of it is saved.
 - Any maintainer can issue a token for any account but the admin's, which gets 409.

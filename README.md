@@ -81,18 +81,22 @@ the SQL that feeds them or saves their answers, or the handlers that join them u
   found, each with the worst fate (src/clearance.stet).
 - Of the exposed images that were found, each that still needs rebuilding gets the earliest wave
   that's after all such images that it's directly built from. `after` has those images, and no
-  others (src/rebuilds.stet).
+  others (src/rebuilds.stet). That's about the builds that it was made from, and not newer ones of
+  the same names (see NOTES.md).
 
 ## What's only tested
 
 - That the SQL does what those proofs suppose: saving and finding files, lineages, flags and exposed
-  images, and choosing a report's status and files. The whole server is compared with a plain model,
-  on two teams' random images and three flags, one of which is withdrawn.
+  images, choosing a report's status and files, and finding an image's newest build and whether it
+  `introduces_fault`. The whole server is compared with a plain model, on two teams' random images
+  and three flags, one of which is withdrawn.
 - That an image is saved whole or not at all, despite crashes and lost replies, and that callers at
   the same time never see part of one. The gate tries a sample of the faults and orders.
 - Who may do what, that no route adds rows to a saved image, and that generated requests get no 500.
 - The limits. test/ runs the built program on the largest images, and on about 3,000 images in a
   lineage 500 layers deep.
+- That large images don't slow down work on small ones, and that a crowd of submissions leaves room
+  for other callers. Those scripts need `psql`.
 
 ## What's checked at run time
 
