@@ -104,8 +104,9 @@ The database refuses these, whichever program sends them:
 
 - Updating or deleting any row of an image, its layers, its lineage, its dependencies or its files.
 - Deleting a flag, or changing it in any way but to withdraw it.
+- A `truncate` of any of those tables.
 - An image that isn't newer than all that it's built from, which rules out a cycle.
 - A token for the admin, who only has ADMIN_TOKEN.
 
-It doesn't stop a `truncate`, or another program from adding rows to a saved image. In this program,
-the compiler checks that only the five functions listed in src/main.stet write to the database.
+It doesn't stop another program from adding rows to a saved image. In this program, the compiler
+checks that only the five functions listed in src/main.stet write to the database.

@@ -438,10 +438,11 @@ test "an image is saved whole or not at all, whatever fails" {
 
 // ## Rules that the database keeps
 
-// Sends a statement that goes round the server, and returns whether that rule refused it.
+// Sends a statement that goes round the server, and returns whether it was refused with that rule's
+// name, or that code.
 fn breaks(rule: Str, statement: sql.Statement) -> Bool {
   with db.Pool = db.new_pool(), db.Db = test_db.of_scene() {
-    _ = db.execute(statement) catch e { return "{e.detail()}".contains(rule) }
+    _ = db.execute(statement) catch e { return "{e.code} {e.detail()}".contains(rule) }
   }
 
   false
@@ -466,6 +467,25 @@ test "the database refuses to change or remove any part of an image" {
     expect breaks("lineage_is_kept", "delete from lineage")
     expect breaks("dependency_is_kept", "delete from dependency")
     expect breaks("trace_is_kept", "delete from trace")
+  })
+}
+
+test "the database refuses to truncate the tables of images and flags" {
+  with_server(() => {
+    add_base_and_app()
+    _ = add_flag(["bad"])
+    truncations: List<sql.Statement> = [
+      "truncate image cascade",
+      "truncate layer",
+      "truncate lineage",
+      "truncate dependency",
+      "truncate trace",
+      "truncate flag",
+    ]
+
+    // The rules raise this code, which names none of them.
+    for truncation in truncations { expect breaks("55000", truncation) }
+    expect admin().get("/images/2/clearance").json_at("cleared") == "false"
   })
 }
 
