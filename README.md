@@ -56,6 +56,9 @@ that put it where it is. It's **visible** if it's in the final contents, **repla
 edition is at its path, and **buried** if no file is. An image's `status` is the worst of its flagged
 files': visible, then buried, then replaced. NOTES.md has the finer rules, and the limits.
 
+The service never sees an image's bytes. It takes digests and lists of changes on trust, so a
+clearance is only as true as what the teams submitted.
+
 ## What's proved
 
 These cover the calculations, for any input, whenever a calculation doesn't panic. They don't cover
