@@ -207,6 +207,47 @@ test "a copy leaves behind the editions that have been replaced" {
   })
 }
 
+// ## Copies onto directories
+
+// The ids of the two images that these tests start with.
+const libraries = 1
+const plugins = 2
+
+fn with_libraries_and_plugins(scene: fn()) {
+  with_server(() => {
+    files = [
+      put("/usr/lib/libssl.so", "bad"),
+      put("/usr/lib/libz.so", "z"),
+      put("/usr/libexec", "x"),
+    ]
+    expect add_image(admin(), "base", none, [files]) == libraries
+
+    outputs = ["/out/plugin.so", "/out/lib", "/dist/plugin.so"].map(path => put(path, "plugin"))
+    expect add_image(admin(), "tools", none, [outputs]) == plugins
+    _ = add_flag(["bad"])
+    scene()
+  })
+}
+
+fn copy_plugin(to: Str) -> Text { copy_from(plugins, "/out/plugin.so", to) }
+
+fn expect_onto_directory(parent: Int?, stack: [List<Text>], field: Str) {
+  images = admin().get("/images").body
+  reply = submit(admin(), "app", parent, stack)
+  expect reply.status() == 422 and reply.text_at("code") == "onto_directory"
+  expect reply.text_at("field") == field
+  expect reply.contains("give the file's full path") and reply.contains("hide the directory")
+  expect admin().get("/images").body == images
+}
+
+test "a copy of a file onto a directory is refused, and nothing is saved" {
+  with_libraries_and_plugins(() => {
+    for to in ["/usr/lib", "/usr"] {
+      expect_onto_directory(libraries, [[copy_plugin(to)]], "layers[0].changes[0]")
+    }
+  })
+}
+
 // ## Flags
 
 test "only maintainers raise and withdraw flags" {
