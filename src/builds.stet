@@ -84,8 +84,32 @@ fn load_sources(new: [NewLayer]) -> Sources {
   sources
 }
 
+// `stack` has the parent's files, and then the layers that `new` makes.
+spec fn copies_onto_directory(new: [NewLayer], sources: Sources, stack: [Layer]) -> Bool {
+  any at in 0..new.size {
+    any change in new[at].changes {
+      any path: Text {
+        changes.copies_to(change, sources, path) and layers.finds_directory(stack, at + 1, path)
+      }
+    }
+  }
+}
+
 // Returns how the new image's contents differ from its parent's.
 fn apply_layers(new: [NewLayer], inherited: Contents, sources: Sources) -> Map<Place, Difference> {
+  // Layers that make sense, and aren't too large, are refused just if a copy lands on a directory.
+  claim succeeds
+    == (to_layers(new, sources) returns added
+      and not sizes.footprint_of(inherited.with_layers(added)).is_too_large()
+      and not copies_onto_directory(new, sources, [Layer { files: inherited.visible }] + added))
+
+  added = to_layers(new, sources)
+  built = inherited.with_layers(added)
+  check_size(sizes.footprint_of(built))
+  built.differences_from(inherited)
+}
+
+fn to_layers(new: [NewLayer], sources: Sources) -> List<Layer> {
   var added = List<Layer>()
   for at, layer in new {
     id = LayerId { image: unsaved_image, layer: at + 1 }
@@ -95,9 +119,7 @@ fn apply_layers(new: [NewLayer], inherited: Contents, sources: Sources) -> Map<P
     })
   }
 
-  built = inherited.with_layers(added)
-  check_size(sizes.footprint_of(built))
-  built.differences_from(inherited)
+  added
 }
 
 fn check_size(footprint: Footprint) {

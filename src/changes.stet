@@ -101,6 +101,11 @@ spec fn targets(change: Change, sources: Sources, path: Text) -> Bool {
   }
 }
 
+// Whether a change is a copy that writes a file at `path`.
+pub spec fn copies_to(change: Change, sources: Sources, path: Text) -> Bool {
+  change is :copy_from(_) and targets(change, sources, path)
+}
+
 spec fn any_targets(changes: [Change], sources: Sources, path: Text) -> Bool {
   any change in changes { targets(change, sources, path) }
 }

@@ -31,6 +31,20 @@ pub spec fn file_at(stack: [Layer], path: Text) -> File? {
   file_at(stack[..stack.size - 1], path)
 }
 
+// Whether the layer at `at` finds a directory at `path`. It does if a file beneath that path shows
+// through the layers below, once its own hides have been applied.
+pub spec fn finds_directory(stack: [Layer], at: Int, path: Text) -> Bool {
+  0 <= at < stack.size and any inner: Text {
+    is_beneath(inner, path)
+      and file_at(stack[..at], inner) is not none
+      and not hides(stack[at], inner)
+  }
+}
+
+spec fn hides(layer: Layer, path: Text) -> Bool {
+  layer.hidden.has(path) or any hidden in layer.hidden { is_beneath(path, hidden) }
+}
+
 // Returns the files that are visible from the top of `stack`. It looks at each file once, however
 // many layers are above it.
 pub fn flatten(stack: [Layer]) -> Map<Text, File> {

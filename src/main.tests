@@ -640,6 +640,31 @@ fn some_edit(edit rng: random.Rng, builds: [Build]) -> Edit {
   :put(some_path(edit rng), ["good", "bad", "worse"][rng.below(3)])
 }
 
+// Submits an image, and expects the model to accept or refuse it as the server does.
+fn submit_to_both(
+  edit world: Map<Int, Build>,
+  team: TestClient,
+  owner: Str,
+  name: Str,
+  parent: Int?,
+  stack: [List<Edit>],
+) {
+  reply = submit(team, name, parent, stack.map(edits => edits.map(model.to_json)))
+  id = if reply.status() == 201 { reply.int_at("id") } else { 0 }
+  built = model.build(world, id, owner, name, parent, stack) catch refusal {
+    expect reply.status() == 422
+    expect (reply.text_at("code") == "onto_directory") == (refusal is not :other)
+    if refusal is :onto_directory(layer, change) {
+      expect reply.text_at("field") == "layers[{layer}].changes[{change}]"
+    }
+
+    return
+  }
+
+  expect reply.status() == 201
+  world[id] = built
+}
+
 // Submits random images as either team, and returns those that were accepted.
 fn submit_random_images(edit rng: random.Rng) -> List<Build> {
   teams = owners.map(owner => add_team(owner))
@@ -652,11 +677,7 @@ fn submit_random_images(edit rng: random.Rng) -> List<Build> {
       _ => List.filled_by(rng.below(3), _ => some_edit(edit rng, builds)),
     )
     (team, name) = (rng.below(2), "image {rng.below(5)}")
-    reply = submit(teams[team], name, parent, stack.map(edits => edits.map(model.to_json)))
-    id = if reply.status() == 201 { reply.int_at("id") } else { 0 }
-    built = model.build(world, id, owners[team], name, parent, stack)
-    expect reply.status() == if built is none { 422 } else { 201 }
-    if built is some(build) { world[id] = build }
+    submit_to_both(edit world, teams[team], owners[team], name, parent, stack)
   }
 
   world.values()
@@ -783,6 +804,36 @@ test "the server agrees with a plain model" (seed: u64) {
     for flag in flags {
       expect_same_findings(builds, flag)
       expect_same_order(builds, flag)
+    }
+  })
+}
+
+// A third of these are copies from the first image, of a file or of a directory.
+fn some_crowded_edit(edit rng: random.Rng) -> Edit {
+  path = List.filled_by(1 + rng.below(3), _ => copy ["a", "a0"][rng.below(2)])
+  match rng.below(6) {
+    0 | 1 => :hide(path.first_items(rng.below(8)))
+    2 => :copy_from(1, ["file"], path)
+    3 => :copy_from(1, ["directory"], path[1..])
+    else => :put(path, "good")
+  }
+}
+
+test "copies are refused just where the model has them land on a directory" (seed: u64) {
+  set_time_limit(5m)
+  with_server(() => {
+    var rng = random.new(seed), world = Map<Int, Build>()
+    paths: List<Names> = [["file"], ["directory", "a"], ["directory", "a0", "a"]]
+    submit_to_both(edit world, admin(), "admin", "tools", none, [
+      paths.map(path => :put(path, "good")),
+    ])
+    for _ in 0..60 {
+      parent = rng.choice(world.keys().last_items(3))
+      stack = List.filled_by(
+        1 + rng.below(5),
+        _ => List.filled_by(1 + rng.below(2), _ => some_crowded_edit(edit rng)),
+      )
+      submit_to_both(edit world, admin(), "admin", "app", parent, stack)
     }
   })
 }

@@ -39,7 +39,9 @@ pub fn is_within(path: Names, top: Names) -> Bool { path.first_items(top.size) =
 
 fn clash(a: Entry, b: Entry) -> Bool { is_within(a.path, b.path) or is_within(b.path, a.path) }
 
-// Returns none if the image has to be refused.
+// A copy onto a directory is only refused if nothing else is wrong, and the first is named.
+pub type Refusal = onto_directory(layer: Int, change: Int) | other
+
 pub fn build(
   world: Map<Int, Build>,
   id: Int,
@@ -47,19 +49,26 @@ pub fn build(
   name: Str,
   parent: Int?,
   stack: [List<Edit>],
-) -> Build? {
-  var made = Build { id, owner, name }
+) -> Build {
+  var made = Build { id, owner, name }, misplaced = List<Refusal>()
   if parent is some(base) {
-    made = Build { ..try world.get(base), id, owner, name, built_from: [base] }
+    made = Build { ..world.get(base) else fail Refusal.other, id, owner, name, built_from: [base] }
   }
 
   for at, edits in stack {
-    var written = List<Entry>()
     for change in edits {
       if change is :hide(path) { made.files.retain(file => not is_within(file.path, path)) }
+    }
+
+    var written = List<Entry>()
+    for position, change in edits {
       if change is :copy_from(image, _, _) { made.built_from.push_unique(image) }
-      for file in try entries_of(world, change, (id, at + 1)) {
-        if file.path.is_empty() or written.any(other => clash(file, other)) { return none }
+      for file in entries_of(world, change, (id, at + 1)) else fail Refusal.other {
+        if file.path.is_empty() or written.any(other => clash(file, other)) { fail Refusal.other }
+        if change is :copy_from(_, _, _) and made.is_directory(file.path) {
+          misplaced.push(:onto_directory(at, position))
+        }
+
         written.push(file)
       }
     }
@@ -69,7 +78,12 @@ pub fn build(
     made.history.extend(written)
   }
 
+  if misplaced.first() is some(first) { fail first }
   made
+}
+
+fn Build.is_directory(self, path: Names) -> Bool {
+  @files.any(file => file.path != path and is_within(file.path, path))
 }
 
 fn entries_of(world: Map<Int, Build>, change: Edit, layer: (Int, Int)) -> List<Entry>? {
