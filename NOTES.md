@@ -2,9 +2,7 @@
 
 ## Open questions about the spec
 
-- **What if a file is copied onto a directory?** Here it takes the directory's place, and buries all
-  that was in it. Docker's `COPY` would put it inside. So a team that sends `"to": "/usr/lib"` and
-  not the file's full path can get an image cleared that really exposes a fault. It could get 422.
+None.
 
 ## Rules that must always hold
 
@@ -20,6 +18,8 @@
 7. Only maintainers raise or withdraw flags, and no team submits an image in another's name.
 8. A flag is never deleted, and nothing about it changes except that it can be withdrawn, once.
 9. An account has at most one token that works. The admin's is ADMIN_TOKEN.
+10. A copy never buries a directory. A submission that would do so is refused, and the rule refuses
+    no other.
 
 ## Other rules
 
@@ -27,10 +27,18 @@
 - Only files are tracked, so there are no empty directories. Hiding a path that has nothing is allowed.
 - A symbolic link is just a file, and isn't followed, so teams list each file at its real path.
 - Hiding only applies to what's inherited, so one layer can empty a directory and fill it again.
-- A file written over a directory buries all that was in it, and one written beneath a file buries that.
+- A put over a directory buries all that was in it, since it lists what a layer really holds. A file
+  that's put or copied beneath a file buries that.
 - A layer that writes a path twice, or writes both a file and something beneath it, gets 422.
 - A copy takes visible files only. A directory is merged into `to`, and a file takes `to` as its full
   path. A copy that finds nothing gets 422.
+- A copy gets 422 and `onto_directory` if any of its files would land on a directory. A path is a
+  directory if a visible file lies beneath it, once the earlier layers and all of this layer's hides
+  have been applied. Later layers make no difference.
+- That refusal names the first such copy. If any layer has another problem, or the image is too
+  large, the submission is refused for that instead.
+- An image that was saved before that rule keeps every answer, and can be built on and copied from.
+  But its submission is refused if it's sent again, even with the same `idempotency-key`.
 - Putting the same bytes again gives them a new origin, which is the layer that did it.
 - A buried or replaced file is reported as it was when that edition was last put at that path.
 - An edition is the SHA-256 digest of a file's bytes. A flag matches it under any name, even where a

@@ -59,6 +59,14 @@ files': visible, then buried, then replaced. NOTES.md has the finer rules, and t
 The service never sees an image's bytes. It takes digests and lists of changes on trust, so a
 clearance is only as true as what the teams submitted.
 
+To copy one file, give its full path as `to`. Unlike Docker's `COPY`, a copy that would put a file
+where a directory is gets 422, with the code `onto_directory`. If you mean to replace the directory,
+hide it too.
+
+**An image that was saved before that rule may have such a copy.** It keeps its answers, so the
+directory's files are called buried, and it may be cleared while the real image exposes a fault. So
+may images that are built on it or copy from it. Submitting its layers again shows whether it has one.
+
 ## What's proved
 
 These cover the calculations, for any input, whenever a calculation doesn't panic. They don't cover
@@ -69,9 +77,13 @@ the SQL that feeds them or saves their answers, or the handlers that join them u
   else (src/layers.stet).
 - A list of changes that's accepted writes and hides exactly what it says. A copy keeps the edition
   and the origin of each file that was found at its source (src/changes.stet).
-- A list of changes is refused exactly when it writes a path twice, writes beneath one of its own
-  files or at /, copies nothing, or copies to a path that isn't allowed. The refusal names a change
-  that has that problem. Which paths are allowed is only tested, as are the limits on size.
+- Taken by itself, a list of changes is refused exactly when it writes a path twice, writes beneath
+  one of its own files or at /, copies nothing, or copies to a path that isn't allowed. The refusal
+  names a change that has that problem. Which paths are allowed is only tested, as are the limits on
+  size.
+- Layers that pass those checks and the limits on size are refused exactly when a copy would write a
+  file where a directory is (src/builds.stet). The refusal's code, the copy that it names, and that
+  any other refusal comes first are only tested.
 - No file that a layer shipped is forgotten, and each is called visible, buried or replaced by what's
   at its path in the end. Whichever it is, its origin and placing layer are those of the last file of
   that edition that was put at that path (src/contents.stet).

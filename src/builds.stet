@@ -106,20 +106,64 @@ fn apply_layers(new: [NewLayer], inherited: Contents, sources: Sources) -> Map<P
   added = to_layers(new, sources)
   built = inherited.with_layers(added)
   check_size(sizes.footprint_of(built))
+
+  // This comes last, so that a submission with any other problem is refused for that.
+  if not sources.is_empty() {
+    check_copies(new, sources, [Layer { files: inherited.visible }] + added)
+  }
+
   built.differences_from(inherited)
 }
 
 fn to_layers(new: [NewLayer], sources: Sources) -> List<Layer> {
+  claim if succeeds {
+    result.size == new.size and every at in 0..new.size { has_copies(result[at], new[at], sources) }
+  }
+
   var added = List<Layer>()
   for at, layer in new {
+    invariant added.size == at
+      and every done in 0..at { has_copies(added[done], new[done], sources) }
+
     id = LayerId { image: unsaved_image, layer: at + 1 }
     added.push(changes.to_layer(id, layer.changes, sources) catch refused {
-      field = "layers[{at}].changes[{refused.change}]"
-      fail refusal(field, "{refused.problem.message}", "{refused.problem}")
+      fail refusal(field_of(at, refused.change), "{refused.problem.message}", "{refused.problem}")
     })
   }
 
   added
+}
+
+// What check_copies needs to know of the stack: each copied file is in the layer that copies it.
+spec fn is_made_from(stack: [Layer], new: [NewLayer], sources: Sources) -> Bool {
+  stack.size == new.size + 1
+    and every at in 0..new.size { has_copies(stack[at + 1], new[at], sources) }
+}
+
+spec fn has_copies(layer: Layer, new: NewLayer, sources: Sources) -> Bool {
+  every change in new.changes {
+    every path: Text {
+      if changes.copies_to(change, sources, path) { layer.files.has(path) }
+    }
+  }
+}
+
+// Docker would put such a file inside the directory, and a put would replace the directory with it.
+// There's no telling which the team meant, and a wrong guess could clear an exposed image.
+fn check_copies(new: [NewLayer], sources: Sources, stack: [Layer]) {
+  proved require is_made_from(stack, new, sources)
+  claim fails == copies_onto_directory(new, sources, stack)
+
+  overwritten = layers.overwritten_directories(stack)
+  for at, layer in new {
+    if changes.find_copy_to(layer.changes, sources, overwritten[at + 1]) is some(change) {
+      fail refusal(
+        field_of(at, change),
+        "copies a file onto a directory, so give the file's full path, or hide the directory if you mean to replace it",
+        "onto_directory",
+      )
+    }
+  }
 }
 
 fn check_size(footprint: Footprint) {
@@ -127,6 +171,8 @@ fn check_size(footprint: Footprint) {
     fail too_large("would make over {max_files} files, or {max_path_megabytes} MiB of paths")
   }
 }
+
+fn field_of(layer: Int, change: Int) -> Text { "layers[{layer}].changes[{change}]" }
 
 fn too_large(reason: error.Sentence) -> error.Error { refusal("layers", reason, "too_large") }
 

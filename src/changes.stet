@@ -225,6 +225,24 @@ pub fn to_layer(id: LayerId, changes: [Change], sources: Sources) -> Layer {
   take draft.layer
 }
 
+// Returns the position of the first copy that writes a file at any of these paths.
+pub fn find_copy_to(changes: [Change], sources: Sources, wanted: Set<Text>) -> Int? {
+  claim if result is some(at) {
+    0 <= at < changes.size and any path in wanted { copies_to(changes[at], sources, path) }
+  }
+
+  claim every at in 0..(result else changes.size) {
+    every path in wanted { not copies_to(changes[at], sources, path) }
+  }
+
+  if wanted.is_empty() { return none }
+  changes.find_where(change => {
+    change is :copy_from(copied)
+      and copied.files(sources)
+        .any((path, _) => wanted.has(paths.moved(path, copied.from, copied.to)))
+  })
+}
+
 // `written_by` has the position of the change that wrote each path.
 type Draft { id: LayerId, layer: Layer = Layer {}, written_by: Map<Text, Int> = Map() }
 

@@ -1,4 +1,6 @@
 // Which files show through a stack of layers.
+part overwrites
+
 import json { Json }
 import ./paths { directories_of, is_beneath }
 
@@ -31,20 +33,6 @@ pub spec fn file_at(stack: [Layer], path: Text) -> File? {
   file_at(stack[..stack.size - 1], path)
 }
 
-// Whether the layer at `at` finds a directory at `path`. It does if a file beneath that path shows
-// through the layers below, once its own hides have been applied.
-pub spec fn finds_directory(stack: [Layer], at: Int, path: Text) -> Bool {
-  0 <= at < stack.size and any inner: Text {
-    is_beneath(inner, path)
-      and file_at(stack[..at], inner) is not none
-      and not hides(stack[at], inner)
-  }
-}
-
-spec fn hides(layer: Layer, path: Text) -> Bool {
-  layer.hidden.has(path) or any hidden in layer.hidden { is_beneath(path, hidden) }
-}
-
 // Returns the files that are visible from the top of `stack`. It looks at each file once, however
 // many layers are above it.
 pub fn flatten(stack: [Layer]) -> Map<Text, File> {
@@ -57,7 +45,7 @@ pub fn flatten(stack: [Layer]) -> Map<Text, File> {
     invariant every path in written { above.masks(path) == any_mentions(stack[at..], path) }
 
     above.let_through(layer, edit visible)
-    above.add(layer, written)
+    above.add(at, layer, written)
     prove every path: Text { visible.get(path) == file_at(stack[at..], path) } by {
       bottom_layer_shows_unless_mentioned(stack[at..], path)
     }
@@ -96,14 +84,17 @@ fn written_paths(stack: [Layer]) -> Set<Text> {
   written
 }
 
-// What some layers mention.
+// What some layers mention, each with the position of the lowest layer that does. So layers are
+// added from the top down.
 type Mask {
-  trees: Set<Text> = Set(),        // Written or hidden, which covers all that's beneath them too.
-  directories: Set<Text> = Set(),  // Written beneath, which only covers a file of the same name.
+  // Written or hidden, which covers all that's beneath them too.
+  trees: Map<Text, Int> = Map(),
+  // Written beneath, which only covers a file of the same name.
+  directories: Map<Text, Int> = Map(),
 }
 
 spec fn Mask.masks(self, path: Text) -> Bool {
-  @trees.has(path) or @directories.has(path) or any tree in @trees { is_beneath(path, tree) }
+  @trees.has(path) or @directories.has(path) or any tree, _ in @trees { is_beneath(path, tree) }
 }
 
 fn Mask.covers(self, path: Text) -> Bool {
@@ -112,6 +103,25 @@ fn Mask.covers(self, path: Text) -> Bool {
   @trees.has(path)
     or @directories.has(path)
     or directories_of(path).any(directory => @trees.has(directory))
+}
+
+// Whether some entry that covers `path` has the position `at`.
+spec fn Mask.marks(self, path: Text, at: Int) -> Bool {
+  @trees.get(path) == at
+    or @directories.get(path) == at
+    or any tree, position in @trees { position == at and is_beneath(path, tree) }
+}
+
+fn Mask.lowest_mention(self, path: Text) -> Int? {
+  claim if result is some(at) { @marks(path, at) }
+  claim every at: Int {
+    if @marks(path, at) { result is some(lowest) and lowest <= at }
+  }
+
+  var positions = directories_of(path).filter_map(directory => @trees.get(directory))
+  if @trees.get(path) is some(at) { positions.push(at) }
+  if @directories.get(path) is some(at) { positions.push(at) }
+  positions.min()
 }
 
 fn Mask.let_through(self, layer: Layer, edit visible: Map<Text, File>) {
@@ -131,28 +141,59 @@ fn Mask.let_through(self, layer: Layer, edit visible: Map<Text, File>) {
 
 // A directory is only kept if some layer has written a file of its name, since deep paths would
 // otherwise take many times their size in memory.
-fn Mask.add(edit self, layer: Layer, written: Set<Text>) {
+fn Mask.add(edit self, at: Int, layer: Layer, written: Set<Text>) {
   claim every path in written {
     @masks(path) == ((old self).masks(path) or mentions(layer, path))
   }
 
-  @trees.add_all(layer.hidden)
+  claim every path in written {
+    if mentions(layer, path) {
+      @marks(path, at) and every other: Int {
+        if @marks(path, other) { other == at or (old self).marks(path, other) }
+      }
+    } else {
+      every other: Int { @marks(path, other) == (old self).marks(path, other) }
+    }
+  }
+
+  for path in layer.hidden { @trees[path] = at }
   for path, _ in layer.files {
     invariant every tree: Text {
-      @trees.has(tree)
-        == ((old @trees).has(tree)
-          or layer.hidden.has(tree)
-          or (layer.files.has(tree) and not _rest.has(tree)))
+      @trees.get(tree)
+        == if layer.hidden.has(tree) or (layer.files.has(tree) and not _rest.has(tree)) {
+          at
+        } else {
+          (old @trees).get(tree)
+        }
     }
 
     invariant every name in written {
-      @directories.has(name)
-        == ((old @directories).has(name)
-          or any done, _ in layer.files { not _rest.has(done) and is_beneath(done, name) })
+      @directories.get(name)
+        == if any done, _ in layer.files { not _rest.has(done) and is_beneath(done, name) } {
+          at
+        } else {
+          (old @directories).get(name)
+        }
     }
 
-    @trees.add(path)
-    @directories.extend(directories_of(path).filter(directory => written.has(directory)))
+    @trees[path] = at
+    @add_directories(at, path, written)
+  }
+}
+
+fn Mask.add_directories(edit self, at: Int, path: Text, written: Set<Text>) {
+  claim every name in written {
+    @directories.get(name) == if is_beneath(path, name) { at } else { (old @directories).get(name) }
+  }
+
+  directories = directories_of(path)
+  for done, directory in directories {
+    invariant every name in written {
+      @directories.get(name)
+        == if directories[..done].has(name) { at } else { (old @directories).get(name) }
+    }
+
+    if written.has(directory) { @directories[directory] = at }
   }
 }
 

@@ -24,10 +24,10 @@ pub spec fn is_beneath(path: Str, directory: Str) -> Bool {
 }
 
 // Returns the directories that `path` is beneath, from the root down.
-pub fn directories_of(path: Str) -> List<Text> {
+pub fn directories_of(path: Str) -> List<Str> {
   claim every directory: Text { result.has(directory) == is_beneath(path, directory) }
 
-  var directories = List<Text>()
+  var directories = List<Str>()
   for end in 1..path.size {
     if path[end] == '/' or (end == 1 and path[0] == '/') { directories.push(path[..end]) }
   }
