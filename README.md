@@ -82,8 +82,8 @@ the SQL that feeds them or saves their answers, or the handlers that join them u
   names a change that has that problem. Which paths are allowed is only tested, as are the limits on
   size.
 - Layers that pass those checks and the limits on size are refused exactly when a copy would write a
-  file where a directory is (src/builds.stet). The refusal's code, the copy that it names, and that
-  any other refusal comes first are only tested.
+  file where a directory is. So a copy only buries a file by writing beneath it (src/builds.stet).
+  The refusal's code, the copy that it names, and that any other refusal comes first are only tested.
 - No file that a layer shipped is forgotten, and each is called visible, buried or replaced by what's
   at its path in the end. Whichever it is, its origin and placing layer are those of the last file of
   that edition that was put at that path (src/contents.stet).

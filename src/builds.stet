@@ -8,6 +8,7 @@ import ./access
 import ./changes { Change, Sources }
 import ./contents { Contents, Difference, Place }
 import ./layers { Layer, LayerId }
+import ./paths { is_beneath }
 import ./sizes { Footprint, max_files, max_path_megabytes }
 import ./trace_rows { unsaved_image }
 import ./traces
@@ -178,4 +179,34 @@ fn too_large(reason: error.Sentence) -> error.Error { refusal("layers", reason, 
 
 fn refusal(field: Str, reason: error.Sentence, code: error.Sentence) -> error.Error {
   error.with_field(error.new(422, reason, code), field)
+}
+
+// A copy can bury a file by writing beneath it, but never by taking its directory's place.
+spec fn may_bury(change: Change, sources: Sources, path: Text) -> Bool {
+  match change {
+    :hide(hide) => path == hide.path or is_beneath(path, hide.path)
+    :put(put) => is_beneath(path, put.path) or is_beneath(put.path, path)
+    :copy_from(_) => any inner: Text {
+      changes.copies_to(change, sources, inner) and is_beneath(inner, path)
+    }
+  }
+}
+
+// In a submission that's accepted, a layer only buries a file if one of its changes may.
+pub proof fn no_file_is_buried_by_mistake(
+  new: [NewLayer],
+  sources: Sources,
+  stack: [Layer],
+  at: Int,
+  id: LayerId,
+  path: Text,
+) {
+  require 0 <= at < new.size, stack.size == new.size + 1
+  require not copies_onto_directory(new, sources, stack)
+  require changes.to_layer(id, new[at].changes, sources) returns made
+    and identical(made, stack[at + 1])
+  claim if layers.file_at(stack[..at + 1], path) is not none
+      and layers.file_at(stack[..at + 2], path) is none {
+    any change in new[at].changes { may_bury(change, sources, path) }
+  }
 }
