@@ -40,6 +40,17 @@ with running() as service:
     assert len(service.get(f"/flags/{flag}/images/{moved}/files")["items"]) == 1000
     assert len(service.get(f"/images/{base}/layers/1")["changes"]) == 500
 
+    # A copy onto a directory is found among the most files, and beneath the most layers that copy.
+    onto = copy(moved, "/a", "/usr/lib")
+    copying = [[put(path, "bad") for path in paths[at:-500:499]] + [copy(moved, "/a", f"/{at}")] for at in range(499)]
+    for parent, stack in [(base, [[onto]]), (None, copying + [[onto]])]:
+        refusal = service.submit("onto", parent, stack, status=422)
+        assert (refusal["code"], refusal["field"]) == ("onto_directory", f"layers[{len(stack) - 1}].changes[0]")
+
+    assert service.submit("onto", base, [[onto, put("/a", "good")]], status=422)["code"] == "too_large"
+    emptied = service.add_image("emptied", base, [[onto] + [hide(path) for path in paths]])
+    assert [file["path"] for file in service.get(f"/images/{emptied}/files")["items"]] == ["/usr/lib"]
+
     # Paths fill an image long before files do. A file that's put counts its path twice, since that's
     # also its origin's, so 32,768 of the longest come to just 64 MiB. No one body can hold them all.
     longest = [put(f"/{n:01023}", "good") for n in range(32_768)]
