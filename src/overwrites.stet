@@ -68,7 +68,6 @@ fn Mask.find_overwritten(self, stack: [Layer], at: Int, edit overwritten: List<S
 
   files = stack[at].files
   for path, _ in files {
-    invariant overwritten.size == stack.size
     invariant every next in 0..stack.size {
       every directory: Text {
         overwritten[next].has(directory)
@@ -161,6 +160,5 @@ proof fn directories_hold_files(stack: [Layer], next: Int, directory: Text) {
     }
   } by {
     shows_until_mentioned(stack, next, path)
-    prove if writes_over(stack[next], path, directory) { mentions(stack[next], path) }
   }
 }
