@@ -116,7 +116,21 @@ fn apply_layers(new: [NewLayer], inherited: Contents, sources: Sources) -> Map<P
   built.differences_from(inherited)
 }
 
+// The id of the layer at this position in a submission.
+fn id_at(at: Int) -> LayerId { LayerId { image: unsaved_image, layer: at + 1 } }
+
 fn to_layers(new: [NewLayer], sources: Sources) -> List<Layer> {
+  claim succeeds == every at in 0..new.size {
+    changes.to_layer(id_at(at), new[at].changes, sources) returns _
+  }
+
+  claim if succeeds {
+    every at in 0..new.size {
+      changes.to_layer(id_at(at), new[at].changes, sources) returns made
+        and identical(made, result[at])
+    }
+  }
+
   claim if succeeds {
     result.size == new.size and every at in 0..new.size { has_copies(result[at], new[at], sources) }
   }
@@ -125,9 +139,12 @@ fn to_layers(new: [NewLayer], sources: Sources) -> List<Layer> {
   for at, layer in new {
     invariant added.size == at
       and every done in 0..at { has_copies(added[done], new[done], sources) }
+    invariant every done in 0..at {
+      changes.to_layer(id_at(done), new[done].changes, sources) returns made
+        and identical(made, added[done])
+    }
 
-    id = LayerId { image: unsaved_image, layer: at + 1 }
-    added.push(changes.to_layer(id, layer.changes, sources) catch refused {
+    added.push(changes.to_layer(id_at(at), layer.changes, sources) catch refused {
       fail refusal(field_of(at, refused.change), "{refused.problem.message}", "{refused.problem}")
     })
   }
@@ -198,12 +215,11 @@ pub proof fn no_file_is_buried_by_mistake(
   sources: Sources,
   stack: [Layer],
   at: Int,
-  id: LayerId,
   path: Text,
 ) {
   require 0 <= at < new.size, stack.size == new.size + 1
   require not copies_onto_directory(new, sources, stack)
-  require changes.to_layer(id, new[at].changes, sources) returns made
+  require changes.to_layer(id_at(at), new[at].changes, sources) returns made
     and identical(made, stack[at + 1])
   claim if layers.file_at(stack[..at + 1], path) is not none
       and layers.file_at(stack[..at + 2], path) is none {
