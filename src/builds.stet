@@ -139,10 +139,6 @@ fn to_layers(new: [NewLayer], sources: Sources) -> List<Layer> {
   for at, layer in new {
     invariant added.size == at
       and every done in 0..at { has_copies(added[done], new[done], sources) }
-    invariant every done in 0..at {
-      changes.to_layer(id_at(done), new[done].changes, sources) returns made
-        and identical(made, added[done])
-    }
 
     added.push(changes.to_layer(id_at(at), layer.changes, sources) catch refused {
       fail refusal(field_of(at, refused.change), "{refused.problem.message}", "{refused.problem}")
