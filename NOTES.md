@@ -2,7 +2,9 @@
 
 ## Open questions about the spec
 
-None.
+- Should rule 5 mention cycles? The rebuild plan gives a cycle's steps one wave, as its ticket asks,
+  though one may be directly built from another. None of them is `ready`, so we take it that nobody
+  is told to rebuild, and have left the rule as it was.
 
 ## Rules that must always hold
 
@@ -20,6 +22,10 @@ None.
 9. An account has at most one token that works. The admin's is ADMIN_TOKEN.
 10. A copy never buries a directory. A submission that would do so is refused, and the rule refuses
     no other.
+11. The rebuild plan never tells me that I'm ready while a build that it tells me to use is exposed.
+    My wave is later than that of every step I wait for, unless we're in one cycle.
+12. Every name whose newest build is exposed has exactly one step in the whole plan, and no other has
+    any. A name is an owner and a name together, and its newest build has the highest id.
 
 ## Other rules
 
@@ -54,7 +60,17 @@ None.
   for newer ones of the same names. Those are its parent and the images it copies from, if they're in
   the order, whether or not the fault came from them.
 - `introduces_fault` in the rebuild order means that the image's own layers put a flagged file that's
-  still visible, so a new base won't be enough.
+  still visible, so a new base won't be enough. In the plan, it means that a visible flagged file has
+  its origin in any build of the step's name, even if it came back by way of another name.
+- The rebuild plan is about names, and is read whole at one moment. A step's sources are the images
+  that its build is directly built from. An earlier build of its own name is never one: if that's
+  exposed, its sources count in its place, and otherwise they don't.
+- A step waits for the newest build of each source's name, if that's exposed, whether or not the fault
+  came from there. Steps that wait for each other form a cycle, and share a wave, which is the first
+  after all that any of them waits for outside it.
+- Every flag in force counts in the plan. With `flag`, only that one does, even if it's withdrawn.
+  An empty `flag` gets 400, and a whole number that's no flag's id gets 404, whatever its sign or size.
+- `owner` only picks steps out of the whole plan. An empty one filters nothing, as on other routes.
 - Every account can read, build on and copy from every image.
 - Images are never deleted. An account that would pass its quota gets 403. What it has stored is an
   estimate, and the database may take half as much again.
