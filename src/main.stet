@@ -13,6 +13,7 @@ import server/slots { SlotTable, Slots }
 import ./access { Role }
 import ./accounts
 import ./database
+import ./plan_report
 import ./quota
 import ./reports
 import ./flags
@@ -34,6 +35,7 @@ fn add_routes(edit router: http.Router<Text>) {
   submissions.add_routes(edit router)
   flags.add_routes(edit router)
   reports.add_routes(edit router)
+  plan_report.add_routes(edit router)
   router.health("/healthz", () => true)
 }
 

@@ -475,6 +475,65 @@ test "owners rebuild after the images that theirs are built from, until none is 
   })
 }
 
+// ## The rebuild plan
+
+// Flag 1 has the edition "bad".
+fn with_os_and_web(scene: fn(TestClient, TestClient)) {
+  with_server(() => {
+    expect add_flag(["bad"]) == 1
+    scene(add_team("os"), add_team("web"))
+  })
+}
+
+fn bad() -> Text { put("/ssl", "bad") }
+
+// Submits an image of one layer, which has to get this id.
+fn add_build(id: Int, team: TestClient, name: Str, on: Int? = none, changes: [Text] = []) {
+  expect add_image(team, name, on, [copy changes]) == id
+}
+
+// The value of `field` in each step of the plan, as JSON.
+fn planned(field: Str, query: Str = "") -> Text {
+  plan = admin().get("/rebuild-plan{query}")
+  List.filled_by(plan.int_at("steps.size"), at => plan.json_at("steps.{at}.{field}")).join(" ")
+}
+
+test "the plan has a step for each owner and name whose newest build is exposed" {
+  with_os_and_web((os, web) => {
+    expect web.get("/rebuild-plan").body == `{"steps":[]}`
+    expect anonymous().get("/rebuild-plan").status() == 401
+
+    add_build(1, os, "base", changes: [bad()])
+    add_build(2, os, "base", changes: [bad(), put("/z", "worse")])
+    add_build(3, web, "base", on: 1, changes: [hide("/ssl")])
+    add_build(4, web, "app", on: 1)
+    expect add_flag(["worse", "worst"]) == 2
+    expect planned("image") == "{web.get("/images/2").body} {web.get("/images/4").body}"
+    expect planned("flags") == "[1,2] [1]"
+
+    expect admin().post("/flags/1/withdraw", "").status() == 200
+    expect planned("image.id") == "2" and planned("flags") == "[2]"
+  })
+}
+
+test "a name introduces a fault while a visible flagged file comes from any of its builds" {
+  with_os_and_web((os, web) => {
+    add_build(1, os, "base", changes: [bad(), put("/tls", "bad")])
+    add_build(2, web, "base", on: 1)
+    add_build(3, os, "base", on: 2)
+    expect planned("image.id") == "2 3" and planned("introduces_fault") == "false true"
+
+    // The same bytes get a new origin, at one path and then at the other.
+    add_build(4, web, "base", on: 3, changes: [bad()])
+    add_build(5, os, "base", on: 4)
+    expect planned("introduces_fault") == "true true"
+    add_build(6, os, "base", on: 5, changes: [copy_from(4, "/ssl", "/tls")])
+    expect planned("introduces_fault") == "true false"
+    add_build(7, web, "base", on: 4, changes: [hide("/ssl")])
+    expect planned("image.id") == "6 7" and planned("introduces_fault") == "false false"
+  })
+}
+
 // ## Races and failures
 
 test "a flag misses no image that's submitted at the same time" {

@@ -5,6 +5,7 @@ import sql { Row }
 import server/db { Page, Tx }
 import ./access
 import ./contents { Contents, Difference, Fate, Place }
+import ./exposures { History }
 import ./layers { File, LayerId, Origin }
 import ./trace_rows { TraceRow }
 
@@ -48,6 +49,17 @@ pub fn load(image_id: Int) -> Contents {
 pub fn visible_within(image_id: Int, path: Str) -> Map<Text, File> {
   rows = db.all<TraceRow>("select * from {within(of_image(image_id), path)} where fate = 'visible'")
   Map.of(rows, row => (copy row.path, row.file()))
+}
+
+// Returns the rows of these editions in every image, gathered by their places. Places whose rows
+// are alike come as one, so an image with many such files takes little memory.
+pub fn histories(editions: [Text]) -> sql.Rows<History> {
+  """
+    select distinct edition, array_agg(image_id order by image_id) as images,
+      array_agg(case when fate = 'visible' then origin_image end order by image_id) as origins
+    from {access.traces()} where edition in (select unnest({editions}::text[]))
+    group by path, edition
+    """
 }
 
 // ## Counting

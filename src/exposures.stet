@@ -1,0 +1,108 @@
+// Finds the flags that are visible in every image at once. Reading each image by itself would read
+// a base's rows again for all that's built on it. So this walks down from each image to its
+// children, applying an image's rows on the way down and undoing them on the way back.
+import sql { Row }
+
+// `newest_build` is the latest image with the same owner and name, so it also stands for that name.
+pub data Build is Row { id: Int, parent: Int?, newest_build: Int }
+
+pub data CountedFlag is Row { id: Int, editions: List<Text> }
+
+// The rows that are saved for one edition at one path. For each of `images`, `origins` has the
+// image that the file came from, or none if it's buried or replaced there.
+pub data History is Row { edition: Text, images: List<Int>, origins: List<Int?> }
+
+// `flags` ascend. `introduces_fault` says that one of their files came from a build of this name.
+pub data Exposure { flags: List<Int>, introduces_fault: Bool }
+
+// Returns just the images that are exposed.
+pub fn find(
+  builds: Map<Int, Build>,
+  flags: [CountedFlag],
+  histories: [History],
+) -> Map<Int, Exposure> {
+  var children = Map<Int?, List<Build>>()
+  for _, build in builds { children.get_or_insert(build.parent, []).push(build) }
+
+  tree = Tree { children, changes: changes_by_image(builds, histories) }
+  var visible = Visible.empty(flags, histories), found = Map<Int, Exposure>()
+  tree.visit_children(none, edit visible, edit found)
+  found
+}
+
+// Shows or hides the file whose history is at `place`. `from_name` is its origin's newest build, or
+// none to hide it.
+data Change { place: Int, from_name: Int? }
+
+fn changes_by_image(builds: Map<Int, Build>, histories: [History]) -> Map<Int, List<Change>> {
+  var changes = Map<Int, List<Change>>()
+  for place, history in histories {
+    for at, image in history.images {
+      from_name = history.origins[at].map(origin => builds[origin].newest_build)
+      changes.get_or_insert(image, []).push(Change { place, from_name })
+    }
+  }
+
+  changes
+}
+
+type Tree { children: Map<Int?, List<Build>>, changes: Map<Int, List<Change>> }
+
+// An image has at most 500 layers, so this goes no deeper than that.
+fn Tree.visit_children(self, parent: Int?, edit visible: Visible, edit found: Map<Int, Exposure>) {
+  for build in @children.get(parent) else return {
+    var undo = List<Change>()
+    if @changes.get(build.id) is some(changes) {
+      for change in changes { undo.push(visible.apply(change)) }
+    }
+
+    if visible.exposure_of(build) is some(exposure) { found[build.id] = exposure }
+    @visit_children(build.id, edit visible, edit found)
+    for change in undo { _ = visible.apply(change) }
+  }
+}
+
+// The flagged files that are visible in one image. The lists have an item for each history, and the
+// Maps count those that are visible.
+type Visible {
+  flags: List<List<Int>>,
+  from_names: List<Int?>,
+  by_flag: Map<Int, Int> = Map(),
+  by_name: Map<Int, Int> = Map(),
+}
+
+fn Visible.empty(flags: [CountedFlag], histories: [History]) -> Visible {
+  var by_edition = Map<Text, List<Int>>()
+  for flag in flags {
+    for edition in flag.editions { by_edition.get_or_insert(edition, []).push(flag.id) }
+  }
+
+  Visible {
+    flags: histories.map(history => copy by_edition[history.edition]),
+    from_names: List.filled(histories.size, none),
+  }
+}
+
+// Returns the change that undoes this one.
+fn Visible.apply(edit self, change: Change) -> Change {
+  before = replace(edit @from_names[change.place], change.from_name)
+  if change.from_name is some(name) { @count(change.place, name, 1) }
+  if before is some(name) { @count(change.place, name, -1) }
+  Change { place: change.place, from_name: before }
+}
+
+fn Visible.count(edit self, place: Int, name: Int, amount: Int) {
+  add_to_count(edit @by_name, name, amount)
+  for flag in @flags[place] { add_to_count(edit @by_flag, flag, amount) }
+}
+
+// A key is only there while its count isn't zero.
+fn add_to_count(edit counts: Map<Int, Int>, key: Int, amount: Int) {
+  counts.get_or_insert(key, 0) += amount
+  if counts[key] == 0 { _ = counts.swap_remove(key) }
+}
+
+fn Visible.exposure_of(self, build: Build) -> Exposure? {
+  if @by_flag.is_empty() { return none }
+  Exposure { flags: @by_flag.keys().sorted(), introduces_fault: @by_name.has(build.newest_build) }
+}
