@@ -534,6 +534,37 @@ test "a name introduces a fault while a visible flagged file comes from any of i
   })
 }
 
+test "the plan can be for one flag and one owner" {
+  with_os_and_web((os, web) => {
+    expect add_flag(["worse"]) == 2
+    add_build(1, os, "base", changes: [bad()])
+    add_build(2, web, "app", on: 1)
+    add_build(3, web, "job", on: 1, changes: [put("/z", "worse")])
+    expect planned("image.id", "?owner=web") == "2 3" and planned("image.id", "?owner=") == "1 2 3"
+    expect planned("image.id", "?flag=2&owner=web") == "3"
+    expect planned("image.id", "?flag=2&owner=os") == ""
+
+    for unknown in ["3", "0", "-1", "9".repeat(30)[..], "3&owner=nobody"] {
+      expect web.get("/rebuild-plan?flag={unknown}").status() == 404
+    }
+
+    for malformed in [
+      "",
+      "x",
+      "1.0",
+      "1e0",
+      "%201",
+      "1,2",
+      "-",
+      "{"9".repeat(30)}x"[..],
+      "1&flag=2",
+    ] {
+      reply = web.get("/rebuild-plan?flag={malformed}")
+      expect reply.status() == 400 and reply.text_at("field") == "flag"
+    }
+  })
+}
+
 // ## Races and failures
 
 test "a flag misses no image that's submitted at the same time" {

@@ -1,10 +1,12 @@
 // The rebuild plan, which has a step for each name whose newest build is exposed.
+import error
 import json { Json }
 import server/db { Tx }
 import server/http { SignedIn }
 import server/verbs { Verbs }
 import ./access
 import ./exposures { Build, CountedFlag, History }
+import ./flags
 import ./images { Image }
 import ./traces
 
@@ -13,11 +15,26 @@ pub fn add_routes(edit router: http.Router<Text>) { router.read("GET /rebuild-pl
 data Step is Json { image: Image, flags: List<Int>, introduces_fault: Bool }
 data Plan is Json { steps: List<Step> }
 
+// An empty `flag` is `some(none)`, so that it can be refused.
+data Filter is http.Query { flag: Text?? = none, owner: Text? = none }
+
 // The plan is worked out after the snapshot has ended, and on another thread, so that it holds up
 // neither a connection nor other requests.
-fn show_plan(_: SignedIn<Text>, request: http.Request) -> http.Response {
-  facts = db.snapshot(tx => read_facts(edit tx))
-  http.json(200, request.compute(() => json.encode(plan_from(facts))))
+fn show_plan(_: SignedIn<Text>, request: http.Request, filter: Filter) -> http.Response {
+  only_flag = filter.flag.map(text => flag_id(text else ""))
+  facts = db.snapshot(tx => read_facts(edit tx, only_flag))
+  http.json(200, request.compute(() => json.encode(plan_from(facts, filter.owner))))
+}
+
+// A whole number that's too large to be an id is an unknown flag like any other.
+fn flag_id(text: Str) -> Int {
+  text.parse_int() catch e {
+    if e is :malformed {
+      fail error.with_field(error.bad_request("must be a whole number"), "flag")
+    }
+
+    fail error.not_found()
+  }
 }
 
 // `newest` has the newest build of each name.
@@ -28,12 +45,10 @@ data Facts {
   newest: List<Image>,
 }
 
-fn read_facts(edit tx: Tx) -> Facts {
-  flags = tx.all<CountedFlag>("""
-    select id, editions from {access.flags()} where withdrawn_at is null
-    """)
+fn read_facts(edit tx: Tx, only_flag: Int?) -> Facts {
+  counted = counted_flags(edit tx, only_flag)
   histories = tx.all<History>("""
-    select * from {traces.histories(flags.flat_map(flag => copy flag.editions))}
+    select * from {traces.histories(counted.flat_map(flag => copy flag.editions))}
     """)
   builds = tx.all<Build>("""
     select id, parent_id as parent, max(id) over (partition by owner_id, name) as newest_build
@@ -44,13 +59,23 @@ fn read_facts(edit tx: Tx) -> Facts {
     where id in (select max(id) from {access.images()} group by owner_id, name)
     order by id
     """)
-  Facts { flags, histories, builds, newest }
+  Facts { flags: counted, histories, builds, newest }
 }
 
-fn plan_from(facts: Facts) -> Plan {
+// A flag that's asked for counts even if it's withdrawn.
+fn counted_flags(edit tx: Tx, only_flag: Int?) -> List<CountedFlag> {
+  if only_flag is some(id) {
+    return [CountedFlag { id, editions: flags.get(edit tx, id).editions }]
+  }
+
+  tx.all<CountedFlag>("select id, editions from {access.flags()} where withdrawn_at is null")
+}
+
+fn plan_from(facts: Facts, owner: Text?) -> Plan {
   builds = Map.of(facts.builds, build => (build.id, copy build))
   exposed = exposures.find(builds, facts.flags, facts.histories)
   steps = facts.newest.filter_map(image => {
+    if owner is some(wanted) and image.owner != wanted { return none }
     exposure = try exposed.get(image.id.value)
     Step { image, flags: exposure.flags, introduces_fault: exposure.introduces_fault }
   })
