@@ -4,7 +4,8 @@
 import sql { Row }
 
 // `newest_build` is the latest image with the same owner and name, so it also stands for that name.
-pub data Build is Row { id: Int, parent: Int?, newest_build: Int }
+// `built_from` has its parent, and the images that it copies from.
+pub data Build is Row { id: Int, parent: Int?, newest_build: Int, built_from: List<Int> }
 
 pub data CountedFlag is Row { id: Int, editions: List<Text> }
 

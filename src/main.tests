@@ -498,6 +498,18 @@ fn planned(field: Str, query: Str = "") -> Text {
   List.filled_by(plan.int_at("steps.size"), at => plan.json_at("steps.{at}.{field}")).join(" ")
 }
 
+// Each step's sources, as in "[1→3,2→2]".
+fn planned_sources(query: Str = "") -> Text {
+  plan = admin().get("/rebuild-plan{query}")
+  steps = List.filled_by(plan.int_at("steps.size"), at => {
+    list = "steps.{at}.sources"
+    (was, use) = (column(plan, "was", list), column(plan, "use.id", list))
+    "[{List.filled_by(was.size, each => "{was[each]}→{use[each]}").join(",")}]"
+  })
+
+  steps.join(" ")
+}
+
 test "the plan has a step for each owner and name whose newest build is exposed" {
   with_os_and_web((os, web) => {
     expect web.get("/rebuild-plan").body == `{"steps":[]}`
@@ -562,6 +574,57 @@ test "the plan can be for one flag and one owner" {
       reply = web.get("/rebuild-plan?flag={malformed}")
       expect reply.status() == 400 and reply.text_at("field") == "flag"
     }
+  })
+}
+
+test "a step is told to use its source's newest build, and is ready once that's clean" {
+  with_os_and_web((os, web) => {
+    add_build(1, os, "base", changes: [bad()])
+    add_build(2, web, "app", on: 1)
+    add_build(3, os, "base", changes: [bad()])
+    add_build(4, web, "app", on: 1)
+    add_build(5, web, "app", on: 1)
+    expect planned("image.id") == "3 5" and planned("flags") == "[1] [1]"
+    expect planned("introduces_fault") == "true false" and planned_sources() == "[] [1→3]"
+    expect planned("after") == "[] [3]" and planned("ready") == "true false"
+    expect web.get("/flags/1/rebuild-order").int_at("steps.size") == 5
+
+    add_build(6, os, "base", changes: [put("/ssl", "good")])
+    expect planned("image.id") == "5" and planned("ready") == "true"
+    expect planned("sources") == "[\{\"was\":1,\"use\":{web.get("/images/6").body}}]"
+
+    // A rebuild on the old base doesn't help.
+    add_build(7, web, "app", on: 1)
+    expect planned("image.id") == "7" and planned("ready") == "true"
+    expect planned_sources() == "[1→6]"
+
+    add_build(8, web, "app", on: 6)
+    expect planned("image.id") == ""
+  })
+}
+
+test "a name's earlier builds pass their sources on, but only while they're exposed" {
+  with_os_and_web((os, web) => {
+    add_build(1, os, "base", changes: [bad()])
+    add_build(2, web, "app", on: 1)
+    add_build(3, web, "app", on: 2)
+    expect planned("image.id") == "1 3" and planned_sources() == "[] [1→1]"
+    expect planned("after") == "[] [1]"
+
+    add_build(4, web, "app", on: 3, changes: [hide("/ssl")])
+    add_build(5, web, "app", on: 4, changes: [bad()])
+    expect planned("image.id") == "1 5" and planned_sources() == "[] []"
+    expect planned("ready") == "true true"
+  })
+}
+
+test "another team's image of the same name is another name" {
+  with_os_and_web((os, web) => {
+    add_build(1, os, "base", changes: [bad()])
+    add_build(2, web, "base", on: 1, changes: [hide("/ssl")])
+    add_build(3, web, "app", on: 2, changes: [bad()])
+    expect planned("image.id") == "1 3" and planned_sources() == "[] [2→2]"
+    expect planned("ready") == "true true"
   })
 }
 

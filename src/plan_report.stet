@@ -8,11 +8,21 @@ import ./access
 import ./exposures { Build, CountedFlag, History }
 import ./flags
 import ./images { Image }
+import ./plans
 import ./traces
 
 pub fn add_routes(edit router: http.Router<Text>) { router.read("GET /rebuild-plan", show_plan) }
 
-data Step is Json { image: Image, flags: List<Int>, introduces_fault: Bool }
+data Step is Json {
+  image: Image,
+  flags: List<Int>,
+  introduces_fault: Bool,
+  sources: List<Source>,
+  after: List<Int>,
+  ready: Bool,
+}
+
+data Source is Json { was: Int, use: Image }
 data Plan is Json { steps: List<Step> }
 
 // An empty `flag` is `some(none)`, so that it can be refused.
@@ -51,13 +61,14 @@ fn read_facts(edit tx: Tx, only_flag: Int?) -> Facts {
     select * from {traces.histories(counted.flat_map(flag => copy flag.editions))}
     """)
   builds = tx.all<Build>("""
-    select id, parent_id as parent, max(id) over (partition by owner_id, name) as newest_build
+    select id, parent_id as parent, max(id) over (partition by owner_id, name) as newest_build,
+      array(select source_id from {access.dependencies()} where dependency.image_id = image.id)
+        as built_from
     from {access.images()}
     """)
   newest = tx.all<Image>("""
     select * from {images.all()} shown
     where id in (select max(id) from {access.images()} group by owner_id, name)
-    order by id
     """)
   Facts { flags: counted, histories, builds, newest }
 }
@@ -74,10 +85,17 @@ fn counted_flags(edit tx: Tx, only_flag: Int?) -> List<CountedFlag> {
 fn plan_from(facts: Facts, owner: Text?) -> Plan {
   builds = Map.of(facts.builds, build => (build.id, copy build))
   exposed = exposures.find(builds, facts.flags, facts.histories)
-  steps = facts.newest.filter_map(image => {
-    if owner is some(wanted) and image.owner != wanted { return none }
-    exposure = try exposed.get(image.id.value)
-    Step { image, flags: exposure.flags, introduces_fault: exposure.introduces_fault }
+  newest = Map.of(facts.newest, image => (image.id.value, copy image))
+  steps = plans.plan(builds, Set.of(exposed.keys())).filter_map(step => {
+    if owner is some(wanted) and newest[step.image].owner != wanted { return none }
+    Step {
+      image: newest[step.image],
+      flags: exposed[step.image].flags,
+      introduces_fault: exposed[step.image].introduces_fault,
+      sources: step.sources.map(source => Source { was: source.was, use: newest[source.use] }),
+      after: step.after,
+      ready: step.is_ready,
+    }
   })
 
   Plan { steps }

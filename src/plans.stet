@@ -1,0 +1,37 @@
+// Which names have to be rebuilt, and on what. A name goes by the id of its newest build.
+import graph
+import ./exposures { Build }
+
+// `use` is the newest build of the name that `was` is a build of.
+pub data Source { was: Int, use: Int }
+
+// `after` has the builds to use that are still exposed.
+pub data Step { image: Int, sources: List<Source>, after: List<Int>, is_ready: Bool }
+
+// `builds` has every image, and `exposed` has the ids of those in which a flag is visible.
+pub fn plan(builds: Map<Int, Build>, exposed: Set<Int>) -> List<Step> {
+  names = exposed.keys().filter(id => builds[id].newest_build == id).sorted()
+  names.map(image => {
+    sources = sources_of(image, builds, exposed)
+    after = Set.of(sources.map(source => source.use)).intersection(exposed).keys().sorted()
+    Step { image, sources, after, is_ready: after.is_empty() }
+  })
+}
+
+// A name's own earlier builds aren't sources. Those that are exposed pass theirs on.
+fn sources_of(name: Int, builds: Map<Int, Build>, exposed: Set<Int>) -> List<Source> {
+  own_builds = graph.reachable([name], id => {
+    builds[id].built_from.filter(
+      source => builds[source].newest_build == name and exposed.has(source)
+    )
+  })
+
+  var others = Set<Int>()
+  for id in own_builds {
+    for source in builds[id].built_from {
+      if builds[source].newest_build != name { others.add(source) }
+    }
+  }
+
+  others.keys().sorted().map(was => Source { was, use: builds[was].newest_build })
+}
