@@ -587,15 +587,16 @@ test "a step is told to use its source's newest build, and is ready once that's 
     expect planned("image.id") == "3 5" and planned("flags") == "[1] [1]"
     expect planned("introduces_fault") == "true false" and planned_sources() == "[] [1→3]"
     expect planned("after") == "[] [3]" and planned("ready") == "true false"
+    expect planned("wave") == "1 2" and planned("cycle") == "[] []"
     expect web.get("/flags/1/rebuild-order").int_at("steps.size") == 5
 
     add_build(6, os, "base", changes: [put("/ssl", "good")])
-    expect planned("image.id") == "5" and planned("ready") == "true"
+    expect planned("image.id") == "5" and planned("ready") == "true" and planned("wave") == "1"
     expect planned("sources") == "[\{\"was\":1,\"use\":{web.get("/images/6").body}}]"
 
     // A rebuild on the old base doesn't help.
     add_build(7, web, "app", on: 1)
-    expect planned("image.id") == "7" and planned("ready") == "true"
+    expect planned("image.id") == "7" and planned("ready") == "true" and planned("wave") == "1"
     expect planned_sources() == "[1→6]"
 
     add_build(8, web, "app", on: 6)
@@ -609,12 +610,12 @@ test "a name's earlier builds pass their sources on, but only while they're expo
     add_build(2, web, "app", on: 1)
     add_build(3, web, "app", on: 2)
     expect planned("image.id") == "1 3" and planned_sources() == "[] [1→1]"
-    expect planned("after") == "[] [1]"
+    expect planned("after") == "[] [1]" and planned("wave") == "1 2"
 
     add_build(4, web, "app", on: 3, changes: [hide("/ssl")])
     add_build(5, web, "app", on: 4, changes: [bad()])
     expect planned("image.id") == "1 5" and planned_sources() == "[] []"
-    expect planned("ready") == "true true"
+    expect planned("ready") == "true true" and planned("wave") == "1 1"
   })
 }
 
@@ -624,7 +625,85 @@ test "another team's image of the same name is another name" {
     add_build(2, web, "base", on: 1, changes: [hide("/ssl")])
     add_build(3, web, "app", on: 2, changes: [bad()])
     expect planned("image.id") == "1 3" and planned_sources() == "[] [2→2]"
-    expect planned("ready") == "true true"
+    expect planned("ready") == "true true" and planned("wave") == "1 1"
+  })
+}
+
+test "an app on an older base comes after that base's newest build, whoever is shown" {
+  with_os_and_web((os, web) => {
+    add_build(1, os, "base", changes: [bad()])
+    add_build(2, web, "app", on: 1)
+    add_build(3, os, "tool", changes: [bad()])
+    add_build(4, os, "base", changes: [copy_from(3, "/ssl", "/ssl")])
+    expect planned("image.id") == "3 4 2" and planned("wave") == "1 2 3"
+    expect planned_sources() == "[] [3→3] [1→4]" and planned("after") == "[] [3] [4]"
+    expect planned("introduces_fault") == "true false false" and planned("cycle") == "[] [] []"
+
+    expect web.get("/rebuild-plan?owner=web").json_at("steps")
+      == "[{web.get("/rebuild-plan").json_at("steps.2")}]"
+    expect web.get("/rebuild-plan?owner=nobody").body == `{"steps":[]}`
+  })
+}
+
+test "a step waits for lesser faults too, unless only one flag counts" {
+  with_os_and_web((os, web) => {
+    expect add_flag(["worse"]) == 2
+    add_build(1, os, "base", changes: [bad()])
+    add_build(2, web, "app", on: 1, changes: [hide("/ssl"), put("/z", "worse")])
+    add_build(3, web, "job", on: 1, changes: [put("/z", "worse")])
+    expect planned("image.id") == "1 2 3" and planned("wave") == "1 2 2"
+    expect planned("flags") == "[1] [2] [1,2]" and planned("after") == "[] [1] [1]"
+    expect planned("introduces_fault") == "true true true"
+
+    urgent = "?flag=2"
+    expect planned("image.id", urgent) == "2 3" and planned("wave", urgent) == "1 1"
+    expect planned("ready", urgent) == "true true" and planned("flags", urgent) == "[2] [2]"
+    expect planned_sources(urgent) == "[1→1] [1→1]"
+
+    before = web.get("/rebuild-plan{urgent}").body
+    expect admin().post("/flags/1/withdraw", "").status() == 200
+    expect web.get("/rebuild-plan").body == before
+
+    withdrawn = "?flag=1"
+    expect planned("image.id", withdrawn) == "1 3" and planned("wave", withdrawn) == "1 2"
+    expect planned("flags", withdrawn) == "[1] [1]"
+    expect planned("introduces_fault", withdrawn) == "true false"
+    expect web.get("/rebuild-plan?flag=9").status() == 404
+    expect web.get("/rebuild-plan?flag=x").status() == 400
+  })
+}
+
+test "names that wait for each other share a wave, and none is ready until one breaks the cycle" {
+  with_os_and_web((os, web) => {
+    add_build(1, os, "base", changes: [bad()])
+    add_build(2, os, "cc", on: 1)
+    add_build(3, os, "base", changes: [copy_from(2, "/ssl", "/ssl")])
+    add_build(4, web, "app", on: 1)
+    expect planned("image.id") == "2 3 4" and planned("wave") == "1 1 2"
+    expect planned("cycle") == "[2,3] [2,3] []" and planned("after") == "[3] [2] [3]"
+    expect planned("ready") == "false false false"
+    expect planned("introduces_fault") == "false true false"
+
+    add_build(5, os, "base", changes: [put("/ssl", "good")])
+    expect planned("image.id") == "2 4" and planned("wave") == "1 1"
+    expect planned("ready") == "true true" and planned("cycle") == "[] []"
+    expect planned_sources() == "[1→5] [1→5]"
+  })
+}
+
+test "a cycle comes after all that any of its steps waits for" {
+  with_os_and_web((os, web) => {
+    add_build(1, os, "tool", changes: [bad()])
+    add_build(2, os, "base", on: 1)
+    add_build(3, os, "cc", on: 2)
+    add_build(4, os, "base", on: 1, changes: [copy_from(3, "/ssl", "/cc")])
+    add_build(5, web, "app", on: 3, changes: [
+      copy_from(2, "/ssl", "/a"),
+      copy_from(4, "/ssl", "/b"),
+    ])
+    expect planned("image.id") == "1 3 4 5" and planned("wave") == "1 2 2 3"
+    expect planned("cycle") == "[] [3,4] [3,4] []" and planned("after") == "[] [4] [1,3] [3,4]"
+    expect planned_sources() == "[] [2→4] [1→1,3→3] [2→4,3→3,4→4]"
   })
 }
 

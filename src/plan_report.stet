@@ -20,6 +20,8 @@ data Step is Json {
   sources: List<Source>,
   after: List<Int>,
   ready: Bool,
+  cycle: Frozen<List<Int>>,
+  wave: Int,
 }
 
 data Source is Json { was: Int, use: Image }
@@ -95,6 +97,8 @@ fn plan_from(facts: Facts, owner: Text?) -> Plan {
       sources: step.sources.map(source => Source { was: source.was, use: newest[source.use] }),
       after: step.after,
       ready: step.is_ready,
+      cycle: step.turn.cycle,
+      wave: step.turn.wave,
     }
   })
 

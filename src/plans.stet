@@ -1,21 +1,37 @@
-// Which names have to be rebuilt, and on what. A name goes by the id of its newest build.
+// Which names have to be rebuilt, on what, and when. A name goes by the id of its newest build.
 import graph
 import ./exposures { Build }
+import ./waves { Turn }
 
 // `use` is the newest build of the name that `was` is a build of.
 pub data Source { was: Int, use: Int }
 
 // `after` has the builds to use that are still exposed.
-pub data Step { image: Int, sources: List<Source>, after: List<Int>, is_ready: Bool }
+pub data Step { image: Int, sources: List<Source>, after: List<Int>, is_ready: Bool, turn: Turn }
 
 // `builds` has every image, and `exposed` has the ids of those in which a flag is visible.
 pub fn plan(builds: Map<Int, Build>, exposed: Set<Int>) -> List<Step> {
-  names = exposed.keys().filter(id => builds[id].newest_build == id).sorted()
-  names.map(image => {
-    sources = sources_of(image, builds, exposed)
-    after = Set.of(sources.map(source => source.use)).intersection(exposed).keys().sorted()
-    Step { image, sources, after, is_ready: after.is_empty() }
+  names = exposed.keys().filter(id => builds[id].newest_build == id)
+  sources = Map.of(names, name => (name, sources_of(name, builds, exposed)))
+  after = Map.of(names, name => (name, exposed_uses(sources[name], exposed)))
+  turns = waves.assign(after)
+  var steps = names.map(name => Step {
+    image: name,
+    sources: sources[name],
+    after: after[name],
+    is_ready: after[name].is_empty(),
+    turn: turns[name],
   })
+
+  steps.sort_by(step => (step.turn.wave, step.image))
+  steps
+}
+
+fn exposed_uses(sources: [Source], exposed: Set<Int>) -> List<Int> {
+  var ids = sources.map(source => source.use).filter(use => exposed.has(use))
+  ids.sort()
+  ids.dedup()
+  ids
 }
 
 // A name's own earlier builds aren't sources. Those that are exposed pass theirs on.
