@@ -727,6 +727,29 @@ test "a flag misses no image that's submitted at the same time" {
   })
 }
 
+test "a plan shows one moment, while flags and images change around it" {
+  set_time_limit(2m)
+  with_os_and_web((os, web) => {
+    add_build(1, os, "base", changes: [bad()])
+    add_build(2, web, "app", on: 1, changes: [put("/z", "worse")])
+    first = web.get("/rebuild-plan").body
+    seen = simulate(only: [], () => tasks.map_index(3, at => {
+      if at > 0 { return List.filled_by(4, _ => web.get("/rebuild-plan").body) }
+
+      // This is the only writer, so it sees each plan that there ever is.
+      add_build(3, os, "base", changes: [put("/z", "worse")])
+      rebuilt = web.get("/rebuild-plan").body
+      expect add_flag(["worse"]) == 2
+      flagged = web.get("/rebuild-plan").body
+      add_build(4, web, "app", on: 3)
+      [first, rebuilt, flagged, web.get("/rebuild-plan").body]
+    }))
+
+    expect Set.of(seen[0]).size == 4
+    for body in seen[1] + seen[2] { expect seen[0].has(body) }
+  })
+}
+
 type Onlooker = asks_clearance | builds_on_it | copies_from_it
 
 // Tries again and again to use the first image, which may not be there yet.
@@ -1125,6 +1148,8 @@ test "the server agrees with a plain model" (seed: u64) {
       expect_same_findings(builds, flag)
       expect_same_order(builds, flag)
     }
+
+    expect_same_plans(builds, flags)
   })
 }
 
@@ -1154,6 +1179,79 @@ test "copies are refused just where the model has them land on a directory" (see
         _ => List.filled_by(1 + rng.below(2), _ => some_crowded_edit(edit rng)),
       )
       submit_to_both(edit world, admin(), "admin", "app", parent, stack)
+    }
+  })
+}
+
+// `query` says which flags count.
+fn expect_same_plan(builds: [Build], counted: [Flag], query: Str) {
+  shown = Map.of(builds, build => (build.id, admin().get("/images/{build.id}").body))
+  whole = model.plan(builds, counted)
+  for owner in [""] + owners {
+    wanted = builds.filter(build => owner == "" or build.owner == owner).map(build => build.id)
+    steps = whole.filter(step => wanted.has(step.image)).map(step => {
+      sources = step.sources.map(((was, use)) => "\{\"was\":{was},\"use\":{shown[use]}}")
+      fields: List<Text> = [
+        "\"image\":{shown[step.image]}",
+        "\"flags\":{json.encode(step.flags)}",
+        "\"introduces_fault\":{step.introduces_fault}",
+        "\"sources\":[{sources.join(",")}]",
+        "\"after\":{json.encode(step.after)}",
+        "\"ready\":{step.after.is_empty()}",
+        "\"cycle\":{json.encode(step.cycle)}",
+        "\"wave\":{step.wave}",
+      ]
+      "\{{fields.join(",")}}"
+    })
+
+    expect admin().get("/rebuild-plan?owner={owner}{query}").body
+      == "\{\"steps\":[{steps.join(",")}]}"
+  }
+}
+
+fn expect_same_plans(builds: [Build], flags: [Flag]) {
+  expect_same_plan(builds, flags.filter(flag => not flag.is_withdrawn), "")
+  for flag in flags { expect_same_plan(builds, [copy flag], "&flag={flag.id}") }
+}
+
+// There are three paths and few names, so faults come and go, and names often form cycles.
+fn some_small_edit(edit rng: random.Rng, builds: [Build], path: Names) -> Edit {
+  kind = rng.below(6)
+  if kind == 0 { return :hide(path) }
+  if kind < 4 and rng.choice(builds) is some(source) and rng.choice(source.files) is some(file) {
+    return :copy_from(source.id, file.path, path)
+  }
+
+  :put(path, ["good", "bad", "worse"][rng.below(3)])
+}
+
+test "the plan agrees with a plain model, as names are built again and again" (seed: u64) {
+  set_time_limit(5m)
+  with_server(() => {
+    var rng = random.new(seed), world = Map<Int, Build>()
+    var flags: List<Flag> = [flag_on(["bad"]), flag_on(["worse", "bad"]), flag_on(["worse"])]
+    edit withdrawn = flags[rng.below(3)]
+    expect admin().post("/flags/{withdrawn.id}/withdraw", "").status() == 200
+    withdrawn.is_withdrawn = true
+
+    (teams, names) = (owners.map(owner => add_team(owner)), 2 + rng.below(5))
+    for count in 1..=30 {
+      builds = world.values()
+      parent = if rng.below(3) == 0 { none } else { rng.choice(builds)?.id }
+      stack = List.filled_by(1 + rng.below(2), _ => {
+        List.filled_by(rng.below(2), _ => some_small_edit(edit rng, builds, ["{rng.below(3)}"]))
+      })
+
+      team = rng.below(2)
+      submit_to_both(
+        edit world,
+        teams[team],
+        owners[team],
+        "image {rng.below(names)}",
+        parent,
+        stack,
+      )
+      if count % 10 == 0 { expect_same_plans(world.values(), flags) }
     }
   })
 }

@@ -152,3 +152,93 @@ pub fn waves(builds: [Build], texts: [Text]) -> List<List<Int>> {
 
   done
 }
+
+// ## The rebuild plan
+
+// Each source is the image that it was built from, and the one to use.
+pub data Step {
+  image: Int,
+  flags: List<Int>,
+  introduces_fault: Bool,
+  sources: List<(Int, Int)>,
+  after: List<Int>,
+  cycle: List<Int> = [],
+  wave: Int = 1,
+}
+
+fn Build.has_name_of(self, other: Build) -> Bool { @owner == other.owner and @name == other.name }
+
+fn newest_of(world: Map<Int, Build>, id: Int) -> Int {
+  world.keys().filter(other => world[other].has_name_of(world[id])).max()
+    else panic("it has itself")
+}
+
+fn sources_of(world: Map<Int, Build>, id: Int, texts: [Text]) -> List<Int> {
+  var found = List<Int>()
+  for source in world[id].built_from {
+    if not world[source].has_name_of(world[id]) {
+      found.push_unique(source)
+    } else if world[source].exposes(texts) {
+      for passed_on in sources_of(world, source, texts) { found.push_unique(passed_on) }
+    }
+  }
+
+  found.sorted()
+}
+
+// Whether one step waits for another, directly or through others.
+fn waits_for(steps: [Step], step: Step, other: Step) -> Bool {
+  var reached = copy step.after
+  for _ in steps {
+    for each in steps {
+      if reached.has(each.image) {
+        for id in each.after { reached.push_unique(id) }
+      }
+    }
+  }
+
+  reached.has(other.image)
+}
+
+pub fn plan(builds: [Build], counted: [Flag]) -> List<Step> {
+  world = Map.of(builds, each => (each.id, copy each))
+  texts = counted.flat_map(flag => copy flag.texts)
+  var steps = List<Step>()
+  for each in builds.filter(each => newest_of(world, each.id) == each.id and each.exposes(texts)) {
+    sources = sources_of(world, each.id, texts).map(was => (was, newest_of(world, was)))
+    steps.push(Step {
+      image: each.id,
+      flags: counted.filter(flag => each.exposes(flag.texts)).map(flag => flag.id).sorted(),
+      introduces_fault: each.files.any(
+        file => texts.has(file.text) and world[file.origin.0].has_name_of(each)
+      ),
+      sources,
+      after: world.keys()
+        .filter(id => world[id].exposes(texts) and sources.any(((_, use)) => use == id))
+        .sorted(),
+    })
+  }
+
+  for at in 0..steps.size {
+    steps[at].cycle = steps
+      .filter(other => waits_for(steps, steps[at], other) and waits_for(steps, other, steps[at]))
+      .map(other => other.image)
+      .sorted()
+  }
+
+  // No chain is longer than the plan, so the waves have settled after that many rounds.
+  for _ in 0..steps.size {
+    for at in 0..steps.size { steps[at].wave = wave_of(steps, steps[at]) }
+  }
+
+  steps.sorted_by(step => (step.wave, step.image))
+}
+
+fn wave_of(steps: [Step], step: Step) -> Int {
+  together = steps.filter(each => each.image == step.image or step.cycle.has(each.image))
+  awaited = steps.filter(other => {
+    not step.cycle.has(other.image) and together.any(each => each.after.has(other.image))
+  })
+
+  1 + (awaited.map(other => other.wave).max() else 0)
+}
