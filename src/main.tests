@@ -1185,7 +1185,9 @@ test "copies are refused just where the model has them land on a directory" (see
 
 // `query` says which flags count.
 fn expect_same_plan(builds: [Build], counted: [Flag], query: Str) {
-  shown = Map.of(builds, build => (build.id, admin().get("/images/{build.id}").body))
+  listed = admin().get("/images")
+  shown =
+    Map.of_pairs(List.filled_by(builds.size, at => (builds[at].id, listed.json_at("items.{at}"))))
   whole = model.plan(builds, counted)
   for owner in [""] + owners {
     wanted = builds.filter(build => owner == "" or build.owner == owner).map(build => build.id)
@@ -1214,15 +1216,15 @@ fn expect_same_plans(builds: [Build], flags: [Flag]) {
   for flag in flags { expect_same_plan(builds, [copy flag], "&flag={flag.id}") }
 }
 
-// There are three paths and few names, so faults come and go, and names often form cycles.
+// There are two paths and few names, so faults come and go, and names often form cycles.
 fn some_small_edit(edit rng: random.Rng, builds: [Build], path: Names) -> Edit {
-  kind = rng.below(6)
-  if kind == 0 { return :hide(path) }
+  kind = rng.below(7)
+  if kind < 2 { return :hide(path) }
   if kind < 4 and rng.choice(builds) is some(source) and rng.choice(source.files) is some(file) {
     return :copy_from(source.id, file.path, path)
   }
 
-  :put(path, ["good", "bad", "worse"][rng.below(3)])
+  :put(path, ["good", "bad", "bad", "worse", "worse"][rng.below(5)])
 }
 
 test "the plan agrees with a plain model, as names are built again and again" (seed: u64) {
@@ -1234,24 +1236,17 @@ test "the plan agrees with a plain model, as names are built again and again" (s
     expect admin().post("/flags/{withdrawn.id}/withdraw", "").status() == 200
     withdrawn.is_withdrawn = true
 
-    (teams, names) = (owners.map(owner => add_team(owner)), 2 + rng.below(5))
-    for count in 1..=30 {
+    teams = owners.map(owner => add_team(owner))
+    for count in 0..80 {
       builds = world.values()
-      parent = if rng.below(3) == 0 { none } else { rng.choice(builds)?.id }
+      parent = if rng.below(5) == 0 { none } else { rng.choice(builds.last_items(8))?.id }
       stack = List.filled_by(1 + rng.below(2), _ => {
-        List.filled_by(rng.below(2), _ => some_small_edit(edit rng, builds, ["{rng.below(3)}"]))
+        List.filled(1, some_small_edit(edit rng, builds, ["{rng.below(2)}"]))
       })
 
-      team = rng.below(2)
-      submit_to_both(
-        edit world,
-        teams[team],
-        owners[team],
-        "image {rng.below(names)}",
-        parent,
-        stack,
-      )
-      if count % 10 == 0 { expect_same_plans(world.values(), flags) }
+      (team, name) = (rng.below(2), "image {rng.below(2 + count / 20)}")
+      submit_to_both(edit world, teams[team], owners[team], name, parent, stack)
+      if count % 5 == 4 { expect_same_plans(world.values(), flags) }
     }
   })
 }
