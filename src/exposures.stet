@@ -7,26 +7,20 @@ import sql { Row }
 // `built_from` has its parent, and the images that it copies from.
 pub data Build is Row { id: Int, parent: Int?, newest_build: Int, built_from: List<Int> }
 
-pub data CountedFlag is Row { id: Int, editions: List<Text> }
-
-// The rows that are saved for one edition at one path. For each of `images`, `origins` has the
-// image that the file came from, or none if it's buried or replaced there.
-pub data History is Row { edition: Text, images: List<Int>, origins: List<Int?> }
+// The rows that are saved for a file of these flags, at one path. For each of `images`, `origins`
+// has the image that the file came from, or none if it's buried or replaced there.
+pub data History is Row { flags: List<Int>, images: List<Int>, origins: List<Int?> }
 
 // `flags` ascend. `introduces_fault` says that one of their files came from a build of this name.
 pub data Exposure { flags: List<Int>, introduces_fault: Bool }
 
 // Returns just the images that are exposed.
-pub fn find(
-  builds: Map<Int, Build>,
-  flags: [CountedFlag],
-  histories: [History],
-) -> Map<Int, Exposure> {
+pub fn find(builds: Map<Int, Build>, histories: [History]) -> Map<Int, Exposure> {
   var children = Map<Int?, List<Build>>()
   for _, build in builds { children.get_or_insert(build.parent, []).push(build) }
 
   tree = Tree { children, changes: changes_by_image(builds, histories) }
-  var visible = Visible.empty(flags, histories), found = Map<Int, Exposure>()
+  var visible = Visible.empty(histories), found = Map<Int, Exposure>()
   tree.visit_children(none, edit visible, edit found)
   found
 }
@@ -72,14 +66,9 @@ type Visible {
   by_name: Map<Int, Int> = Map(),
 }
 
-fn Visible.empty(flags: [CountedFlag], histories: [History]) -> Visible {
-  var by_edition = Map<Text, List<Int>>()
-  for flag in flags {
-    for edition in flag.editions { by_edition.get_or_insert(edition, []).push(flag.id) }
-  }
-
+fn Visible.empty(histories: [History]) -> Visible {
   Visible {
-    flags: histories.map(history => copy by_edition[history.edition]),
+    flags: histories.map(history => copy history.flags),
     from_names: List.filled(histories.size, none),
   }
 }

@@ -5,13 +5,19 @@ import server/db { Tx }
 import server/http { SignedIn }
 import server/verbs { Verbs }
 import ./access
-import ./exposures { Build, CountedFlag, History }
+import ./exposures { Build, History }
 import ./flags
 import ./images { Image }
 import ./plans
 import ./traces
 
-pub fn add_routes(edit router: http.Router<Text>) { router.read("GET /rebuild-plan", show_plan) }
+// The plan covers every image, and a cycle's size is squared in its JSON. So it gets more than the
+// usual time and memory.
+const options = http.Options { cpu: 20s, memory: 2 << 30 }
+
+pub fn add_routes(edit router: http.Router<Text>) {
+  router.with(options, large => large.read("GET /rebuild-plan", show_plan))
+}
 
 data Step is Json {
   image: Image,
@@ -50,18 +56,11 @@ fn flag_id(text: Str) -> Int {
 }
 
 // `newest` has the newest build of each name.
-data Facts {
-  flags: List<CountedFlag>,
-  histories: List<History>,
-  builds: List<Build>,
-  newest: List<Image>,
-}
+data Facts { histories: List<History>, builds: List<Build>, newest: List<Image> }
 
 fn read_facts(edit tx: Tx, only_flag: Int?) -> Facts {
   counted = counted_flags(edit tx, only_flag)
-  histories = tx.all<History>("""
-    select * from {traces.histories(counted.flat_map(flag => copy flag.editions))}
-    """)
+  histories = tx.all<History>("select * from {traces.histories(counted)}")
   builds = tx.all<Build>("""
     select id, parent_id as parent, max(id) over (partition by owner_id, name) as newest_build,
       array(select source_id from {access.dependencies()} where dependency.image_id = image.id)
@@ -72,21 +71,18 @@ fn read_facts(edit tx: Tx, only_flag: Int?) -> Facts {
     select * from {images.all()} shown
     where id in (select max(id) from {access.images()} group by owner_id, name)
     """)
-  Facts { flags: counted, histories, builds, newest }
+  Facts { histories, builds, newest }
 }
 
 // A flag that's asked for counts even if it's withdrawn.
-fn counted_flags(edit tx: Tx, only_flag: Int?) -> List<CountedFlag> {
-  if only_flag is some(id) {
-    return [CountedFlag { id, editions: flags.get(edit tx, id).editions }]
-  }
-
-  tx.all<CountedFlag>("select id, editions from {access.flags()} where withdrawn_at is null")
+fn counted_flags(edit tx: Tx, only_flag: Int?) -> List<Int> {
+  if only_flag is some(id) { return [flags.get(edit tx, id).id.value] }
+  tx.all<Int>("select id from {access.flags()} where withdrawn_at is null")
 }
 
 fn plan_from(facts: Facts, owner: Text?) -> Plan {
   builds = Map.of(facts.builds, build => (build.id, copy build))
-  exposed = exposures.find(builds, facts.flags, facts.histories)
+  exposed = exposures.find(builds, facts.histories)
   newest = Map.of(facts.newest, image => (image.id.value, copy image))
   steps = plans.plan(builds, Set.of(exposed.keys())).filter_map(step => {
     if owner is some(wanted) and newest[step.image].owner != wanted { return none }

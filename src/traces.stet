@@ -51,14 +51,24 @@ pub fn visible_within(image_id: Int, path: Str) -> Map<Text, File> {
   Map.of(rows, row => (copy row.path, row.file()))
 }
 
-// Returns the rows of these editions in every image, gathered by their places. Places whose rows
-// are alike come as one, so an image with many such files takes little memory.
-pub fn histories(editions: [Text]) -> sql.Rows<History> {
+// Returns the rows of these flags' editions in every image, gathered by their places. Places whose
+// rows are alike come as one, so many flagged files that travel together take little memory.
+pub fn histories(flag_ids: [Int]) -> sql.Rows<History> {
   """
-    select distinct edition, array_agg(image_id order by image_id) as images,
-      array_agg(case when fate = 'visible' then origin_image end order by image_id) as origins
-    from {access.traces()} where edition in (select unnest({editions}::text[]))
-    group by path, edition
+    select array_agg(distinct flag_id) as flags, images, origins
+    from (
+      select flag_id, array_agg(image_id) as images, array_agg(origin) as origins
+      from (
+        select path, trace.edition, flag_id, image_id,
+          case when fate = 'visible' then origin_image end as origin
+        from {access.traces()}
+          join (select id as flag_id, unnest(editions) as edition from {access.flags()}
+            where id = any({flag_ids})) flagged on flagged.edition = trace.edition
+        order by path, trace.edition, flag_id, image_id
+      ) saved
+      group by path, edition, flag_id
+    ) place
+    group by images, origins
     """
 }
 

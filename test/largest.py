@@ -36,6 +36,11 @@ with running() as service:
     assert cleared == [False, True, False]
     steps = service.get(f"/flags/{flag}/rebuild-order")["steps"]
     assert [(step["wave"], step["image"]["id"]) for step in steps] == [(1, base), (2, moved)]
+    steps = service.get("/rebuild-plan")["steps"]
+    assert [(step["wave"], step["image"]["id"], step["introduces_fault"]) for step in steps] == [
+        (1, base, True),
+        (2, moved, False),
+    ]
     assert [file["edition"] for file in service.get(f"/images/{slim}/files")["items"]] == [digest("good")]
     assert len(service.get(f"/flags/{flag}/images/{moved}/files")["items"]) == 1000
     assert len(service.get(f"/images/{base}/layers/1")["changes"]) == 500

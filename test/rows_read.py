@@ -53,7 +53,7 @@ with running() as service:
 sql("analyze trace, lineage, image, flag")  # As Postgres soon would by itself.
 
 failures = []
-paths = [f"/flags/{flag}/images", f"/flags/{flag}/rebuild-order"]
+paths = [f"/flags/{flag}/images", f"/flags/{flag}/rebuild-order", f"/rebuild-plan?flag={flag}"]
 for image in (chain[0], chain[-1]):
     paths += [f"/images/{image}/{rest}" for rest in ("clearance", "files", "files?under=/tool")]
     paths += [f"/flags/{flag}/images/{image}/files"]
