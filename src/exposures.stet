@@ -43,7 +43,7 @@ fn changes_by_image(builds: Map<Int, Build>, histories: [History]) -> Map<Int, L
 
 type Tree { children: Map<Int?, List<Build>>, changes: Map<Int, List<Change>> }
 
-// An image has at most 500 layers, so this goes no deeper than that.
+// allow(may-not-terminate): a parent is older than its child, and a lineage has at most 500 layers.
 fn Tree.visit_children(self, parent: Int?, edit visible: Visible, edit found: Map<Int, Exposure>) {
   for build in @children.get(parent) else return {
     var undo = List<Change>()

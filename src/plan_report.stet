@@ -9,6 +9,7 @@ import ./exposures { Build, History }
 import ./flags
 import ./images { Image }
 import ./plans
+import ./sources { World }
 import ./traces
 
 // The plan covers every image, and a cycle's size is squared in its JSON. So it gets more than the
@@ -84,7 +85,7 @@ fn plan_from(facts: Facts, owner: Text?) -> Plan {
   builds = Map.of(facts.builds, build => (build.id, copy build))
   exposed = exposures.find(builds, facts.histories)
   newest = Map.of(facts.newest, image => (image.id.value, copy image))
-  steps = plans.plan(builds, Set.of(exposed.keys())).filter_map(step => {
+  steps = plans.plan(World { builds, exposed: Set.of(exposed.keys()) }).filter_map(step => {
     if owner is some(wanted) and newest[step.image].owner != wanted { return none }
     Step {
       image: newest[step.image],
