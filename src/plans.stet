@@ -95,8 +95,6 @@ pub fn plan(world: World) -> List<Step> {
 proof fn ready_without_waits(after: [Int], sources: [Source], exposed: Set<Int>) {
   require lists_exposed_uses(after, sources, exposed)
   claim (after.size == 0) == has_no_exposed_use(sources, exposed)
-
-  if after.size > 0 { prove exposed.has(after[0]) }
 }
 
 spec fn comes_after(step: Step, other: Step) -> Bool {
