@@ -30,6 +30,34 @@ PORT default to 127.0.0.1 and 8080, and QUOTA_MB, which is what each account may
     api /flags/1/rebuild-order  # base, and then app
     api /images/3/clearance     # {"cleared":false,"flags":[{"flag":1,"status":"visible"}]}
 
+## Following the rebuild plan
+
+The plan has one step for each owner and name whose newest build exposes any flag in force. Ask for
+your own steps, and do those that are `ready`. To go on from the example above:
+
+    api '/rebuild-plan?owner=admin'  # base is ready. app isn't, and comes after image 1
+    api /images '{"name": "base", "layers": [{"changes": [
+      {"op": "put", "path": "/lib/libssl.so", "edition": "sha256:'$(echo fixed | sha256sum | cut -c1-64)'"}]}]}'
+    api '/rebuild-plan?owner=admin'  # app is ready, and is to use image 4 where it used 1
+    api /images '{"name": "app", "parent": 2, "layers": [{"changes": [
+      {"op": "copy", "image": 4, "from": "/lib/libssl.so", "to": "/app/tls.so"}]}]}'
+    api /rebuild-plan                # {"steps":[]}
+
+| A step's field | What to do with it |
+|-|-|
+| `image`, `flags` | This is your newest build, and the flags that are visible in it. Submit another of that name |
+| `sources` | Wherever you built on or copied from `was`, take `use`. If you build on your own last build, start again from these, since that still has the fault |
+| `introduces_fault` | If it's true, a flagged file came from a build of this name, so new sources won't be enough. Replace or remove it. `/flags/:id/images/:image/files` says where it is |
+| `ready`, `after` | Start if you're ready. Otherwise wait until the images in `after` have been rebuilt, and ask again, since `use` will have changed |
+| `cycle` | These steps wait for each other, so none is ready. Agree with their owners on who breaks it, by submitting a build that isn't exposed |
+| `wave` | The round that your step comes in. Steps are sorted by it, and then by image id |
+
+Your step goes away once your newest build isn't exposed. `owner` only picks your steps out of the
+whole plan, so `after` may name other teams' images.
+
+For an urgent fix, add `flag=N`. Then only that flag counts, even if it's withdrawn, so a build that
+you're told to use may still expose another.
+
 ## Routes
 
 All but /healthz need a bearer token. ADMIN_TOKEN is the first maintainer's.
@@ -47,9 +75,10 @@ All but /healthz need a bearer token. ADMIN_TOKEN is the first maintainer's.
 | `GET /flags/:id/images?status=&owner=` | Each image that has had the file, its `status`, and up to ten files that give it that |
 | `GET /flags/:id/images/:image/files` | All of that image's flagged files |
 | `GET /flags/:id/rebuild-order` | The images to rebuild, by `wave`, each with its owner and those it comes `after` |
+| `GET /rebuild-plan?flag=&owner=` | The names to rebuild, for all flags, and the builds that each should move to |
 
-Lists take a `limit`, and `after` for the last page's `next`. The rebuild order comes whole. A retry
-that repeats an `idempotency-key` header doesn't add a second image or flag.
+Lists take a `limit`, and `after` for the last page's `next`. The rebuild order and the plan come
+whole. A retry that repeats an `idempotency-key` header doesn't add a second image or flag.
 
 A file's `origin` is the layer that introduced it and its path there, and `placed_by` is the layer
 that put it where it is. It's **visible** if it's in the final contents, **replaced** if another
@@ -98,6 +127,13 @@ the SQL that feeds them or saves their answers, or the handlers that join them u
   that's after all such images that it's directly built from. `after` has those images, and no
   others (src/rebuilds.stet). That's about the builds that it was made from, and not newer ones of
   the same names (see NOTES.md).
+- Given which images are exposed and each name's newest build, the plan has exactly one step for each
+  name whose newest build is exposed, and no other (src/plans.stet). A step has all of its sources and
+  no others, each with the newest build of its name (src/sources.stet). `after` has just the builds
+  to use that are exposed, and the step is ready exactly when there are none.
+- A step's wave is later than that of each step it waits for, unless they have the same wave and the
+  same `cycle`, which lists both. That a `cycle` has just the steps that wait for each other, and that
+  no wave is later than it need be, are only tested.
 
 ## What's only tested
 
@@ -105,11 +141,19 @@ the SQL that feeds them or saves their answers, or the handlers that join them u
   images, choosing a report's status and files, and finding an image's newest build and whether it
   `introduces_fault`. The whole server is compared with a plain model, on two teams' random images
   and three flags, one of which is withdrawn.
+- The rest of the plan: finding which images are exposed, a step's `flags` and `introduces_fault`,
+  the two options, that its lists are in order with no repeats, and that it shows one moment. It's
+  compared with the plain model, and its cycles and waves are tried on every way that four steps can
+  wait for each other.
 - That an image is saved whole or not at all, despite crashes and lost replies, and that callers at
   the same time never see part of one. The gate tries a sample of the faults and orders.
 - Who may do what, that no route adds rows to a saved image, and that generated requests get no 500.
 - The limits. test/ runs the built program on the largest images, and on about 3,000 images in a
   lineage 500 layers deep.
+- That the plan is quick for 2,000 names of ten builds each and 50 flags, in one chain or one cycle.
+  On four cores it takes about half a second, or 5 s if every build has 50 flagged files at paths of
+  its own. It reads every build, so it slows as they add up. The gate doesn't run the two larger
+  scripts in slow/. To run one, give it the PROGRAM, PORT, URL and DATABASE_URL that test/'s get.
 - That large images don't slow down work on small ones, and that a crowd of submissions leaves room
   for other callers. Those scripts need `psql`.
 
