@@ -151,7 +151,7 @@ the SQL that feeds them or saves their answers, or the handlers that join them u
 - The limits. test/ runs the built program on the largest images, and on about 3,000 images in a
   lineage 500 layers deep.
 - That the plan is quick for 2,000 names of ten builds each and 50 flags, in one chain or one cycle.
-  On four cores it takes about half a second, or 5 s if every build has 50 flagged files at paths of
+  On four cores it takes about half a second, or 6 s if every build has 50 flagged files at paths of
   its own. It reads every build, so it slows as they add up. The gate doesn't run the two larger
   scripts in slow/. To run one, give it the PROGRAM, PORT, URL and DATABASE_URL that test/'s get.
 - That large images don't slow down work on small ones, and that a crowd of submissions leaves room
