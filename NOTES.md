@@ -2,9 +2,10 @@
 
 ## Open questions about the spec
 
-- Should rule 5 mention cycles? The rebuild plan gives a cycle's steps one wave, as its ticket asks,
-  though one may be directly built from another. None of them is `ready`, so we take it that nobody
-  is told to rebuild, and have left the rule as it was.
+- Should a step be `ready` if a build that it's told to use is exposed, and that name is retired? The
+  ticket on retiring takes that build out of `after`, and the plan's ticket made a step ready just when
+  `after` is empty. But rule 11 forbids that here, and a rebuild on that source could bring the fault
+  back. So we've kept rule 11: the step lists the source, and isn't ready, even with an empty `after`.
 
 ## Rules that must always hold
 
@@ -24,8 +25,11 @@
     no other.
 11. The rebuild plan never tells me that I'm ready while a build that it tells me to use is exposed.
     My wave is later than that of every step I wait for, unless we're in one cycle.
-12. Every name whose newest build is exposed has exactly one step in the whole plan, and no other has
-    any. A name is an owner and a name together, and its newest build has the highest id.
+12. Every name that isn't retired, and whose newest build is exposed, has exactly one step in the
+    whole plan, and no other has any. A name is an owner and a name together, and its newest build has
+    the highest id.
+13. Nobody else can retire my name, not even a maintainer.
+14. Retiring a name never changes an image or its clearance.
 
 ## Other rules
 
@@ -65,12 +69,16 @@
 - The rebuild plan is about names, and is read whole at one moment. A step's sources are the images
   that its build is directly built from. An earlier build of its own name is never one: if that's
   exposed, its sources count in its place, and otherwise they don't.
-- A step waits for the newest build of each source's name, if that's exposed, whether or not the fault
-  came from there. Steps that wait for each other form a cycle, and share a wave, which is the first
-  after all that any of them waits for outside it.
+- A step waits for the newest build of each source's name, if that has a step, whether or not the
+  fault came from there. Steps that wait for each other form a cycle, and share a wave, which is the
+  first after all that any of them waits for outside it. None is ready, so rule 5 allows that.
 - Every flag in force counts in the plan. With `flag`, only that one does, even if it's withdrawn.
   An empty `flag` gets 400, and a whole number that's no flag's id gets 404, whatever its sign or size.
 - `owner` only picks steps out of the whole plan. An empty one filters nothing, as on other routes.
+- A name is retired through its newest build, and stays so until it's built again. The refusals are
+  404, then 403 for anyone but the owner, then 409 and `not_newest`. Retiring it again gets 200.
+- A retired name has no step, whichever flags count. Nobody waits for it, or through it for what it's
+  built from, but it's still listed as a source.
 - Every account can read, build on and copy from every image.
 - Images are never deleted. An account that would pass its quota gets 403. What it has stored is an
   estimate, and the database may take half as much again.
