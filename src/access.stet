@@ -93,6 +93,8 @@ pub fn own_images(caller: SignedIn<Text>) -> sql.Writable<Images, sql.Everyone> 
   Images.rows().restrict_to("owner_id = {account_id(caller)}")
 }
 
+pub fn images_of(caller: SignedIn<Text>) -> sql.Rows<Images> { own_images(caller).read_only() }
+
 pub type Layers {}
 
 Layers is tables.Shared {
@@ -141,6 +143,23 @@ Traces is tables.Shared {
 pub fn traces() -> sql.Rows<Traces> { Traces.rows().read_only() }
 
 pub fn new_traces() -> sql.Writable<Traces, sql.Everyone> { Traces.rows() }
+
+// ## Retirements
+
+// The builds through which names have been retired. A row only counts while its build is the
+// newest.
+pub type Retirements {}
+
+Retirements is tables.Shared {
+  name = "retirement"
+  fixed = ["image_id"]
+}
+
+pub fn retirements() -> sql.Rows<Retirements> { Retirements.rows().read_only() }
+
+pub fn own_retirements(caller: SignedIn<Text>) -> sql.Writable<Retirements, sql.Everyone> {
+  Retirements.rows().restrict_to("image_id in (select image.id from {images_of(caller)})")
+}
 
 // ## Flags
 

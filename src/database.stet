@@ -131,5 +131,10 @@ pub Migrations is db.Schema {
         alter table account add constraint admin_has_no_stored_token check (id <> 1 or token_hash is null)
         """,
     ).ignorable(),
+
+    db.step(
+      "create_retirement",
+      "create table retirement (image_id bigint primary key references image)",
+    ),
   ]
 }

@@ -16,6 +16,7 @@ import ./database
 import ./plan_report
 import ./quota
 import ./reports
+import ./retirements
 import ./flags
 import ./submissions
 import ./images
@@ -23,6 +24,7 @@ import ./images
 // Only these write to the database, so no other route can add to an image that's already saved.
 claim never uses Db.write except [
   submissions.save,
+  retirements.retire,
   flags.raise,
   flags.withdraw,
   accounts.add_account,
@@ -33,6 +35,7 @@ fn add_routes(edit router: http.Router<Text>) {
   accounts.add_routes(edit router)
   images.add_routes(edit router)
   submissions.add_routes(edit router)
+  retirements.add_routes(edit router)
   flags.add_routes(edit router)
   reports.add_routes(edit router)
   plan_report.add_routes(edit router)

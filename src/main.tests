@@ -707,6 +707,56 @@ test "a cycle comes after all that any of its steps waits for" {
   })
 }
 
+// ## Retired names
+
+fn retire(caller: TestClient, id: Int) -> Reply { caller.post("/images/{id}/retire", "") }
+
+// The ids that /retired lists.
+fn retired() -> Text { column(admin().get("/retired"), "id").join(" ") }
+
+test "a name is retired until it's built again, and only through its newest build" {
+  with_os_and_web((os, web) => {
+    add_build(1, web, "demo")
+    add_build(2, os, "demo")
+    add_build(3, web, "app")
+    image = web.get("/images/1").body
+    for _ in 0..2 {
+      reply = retire(web, 1)
+      expect reply.status() == 200 and reply.body == image
+      expect os.get("/retired").json_at("items") == "[{image}]"
+    }
+
+    expect retire(os, 1).status() == 403
+    add_build(4, os, "demo", on: 1)
+    expect retired() == "1"
+
+    add_build(5, web, "demo")
+    late = retire(web, 1)
+    expect late.status() == 409 and late.text_at("code") == "not_newest"
+    expect retire(os, 2).text_at("code") == "not_newest" and retire(web, 2).status() == 403
+    expect retired() == ""
+  })
+}
+
+test "a maintainer can retire its own names, and no others" {
+  with_os_and_web((os, _) => {
+    runtime = add_account("runtime", "maintainer")
+    add_build(1, os, "base")
+    add_build(2, runtime, "base")
+    expect retire(runtime, 1).status() == 403 and retire(admin(), 2).status() == 403
+    expect retired() == ""
+    expect retire(runtime, 2).status() == 200 and retired() == "2"
+  })
+}
+
+test "a name that was saved before the upgrade can be retired" {
+  earlier: List<Sql> = ["insert into image (owner_id, name, layers, depth) values (1, 'old', 1, 1)"]
+  test_db.run(main, database.Migrations.steps[..21], inserts: earlier, () => {
+    expect retired() == ""
+    expect retire(admin(), 1).status() == 200 and retired() == "1"
+  })
+}
+
 // ## Races and failures
 
 test "a flag misses no image that's submitted at the same time" {
@@ -917,6 +967,13 @@ fn with_shell_image(scene: fn()) {
   })
 }
 
+fn others_retirements(account: Str) -> Sql {
+  """
+    select image_id from retirement join image on image.id = image_id
+    where owner_id <> (select id from account where name = {account})
+    """
+}
+
 fn set_up_team(name: Str) -> Customer {
   (team, maintainer) = (add_team(name), add_account("{name}'s maintainer", "maintainer"))
 
@@ -939,6 +996,8 @@ fn set_up_team(name: Str) -> Customer {
         [team],
         "select * from image where owner_id <> (select id from account where name = {name})",
       ),
+      ([team], others_retirements(name)),
+      ([maintainer], others_retirements("{name}'s maintainer")),
       ([maintainer, team], "select * from image where id <= {app}"),
       ([maintainer, team], "select * from layer where image_id <= {app}"),
       ([maintainer, team], "select * from lineage where image_id <= {app}"),
