@@ -714,6 +714,121 @@ fn retire(caller: TestClient, id: Int) -> Reply { caller.post("/images/{id}/reti
 // The ids that /retired lists.
 fn retired() -> Text { column(admin().get("/retired"), "id").join(" ") }
 
+test "a retired name leaves the plan, outlasts a restart, and comes back with its next build" {
+  with_os_and_web((os, web) => {
+    add_build(1, os, "base", changes: [bad()])
+    add_build(2, web, "app", on: 1)
+    add_build(3, web, "demo", on: 1)
+    expect retired() == ""
+
+    unchanged = ["/images/3", "/images/3/clearance", "/flags/1/images", "/flags/1/rebuild-order"]
+    before = unchanged.map(path => web.get(path).body)
+    for _ in 0..2 {
+      reply = retire(web, 3)
+      expect reply.status() == 200 and reply.body == before[0]
+    }
+
+    plan = web.get("/rebuild-plan").body
+    expect planned("image.id") == "1 2" and planned("wave") == "1 2"
+    expect planned("after") == "[] [1]" and web.get("/rebuild-plan?flag=1").body == plan
+    expect planned("image.id", "?owner=web") == "2"
+    expect [web, os].all(team => team.get("/retired").json_at("items") == "[{before[0]}]")
+
+    kill()
+    start([])
+    expect web.get("/rebuild-plan").body == plan and retired() == "3"
+    expect unchanged.map(path => web.get(path).body) == before
+    expect web.get("/images/3/clearance").json_at("cleared") == "false"
+    expect column(web.get("/flags/1/images?status=visible"), "image.id") == ["1", "2", "3"]
+    order = web.get("/flags/1/rebuild-order")
+    expect order.int_at("steps.2.image.id") == 3 and order.int_at("steps.2.wave") == 2
+
+    add_build(4, web, "demo", on: 3)
+    expect planned("image.id") == "1 2 4" and planned("wave") == "1 2 2"
+    expect planned_sources() == "[] [1→1] [1→1]" and planned("after") == "[] [1] [1]"
+    expect retired() == ""
+
+    late = retire(web, 3)
+    expect late.status() == 409 and late.text_at("code") == "not_newest"
+    expect retire(os, 3).status() == 403 and planned("image.id") == "1 2 4"
+    expect retire(web, 4).status() == 200 and planned("image.id") == "1 2" and retired() == "4"
+  })
+}
+
+test "only its owner retires a name, and another's of the same name keeps its step" {
+  with_os_and_web((os, web) => {
+    add_build(1, os, "base", changes: [bad()])
+    add_build(2, web, "base", changes: [bad()])
+    expect retire(web, 1).status() == 403 and retire(admin(), 1).status() == 403
+    expect retire(anonymous(), 1).status() == 401 and retire(web, 9).status() == 404
+    expect retired() == "" and anonymous().get("/retired").status() == 401
+    expect planned("image.id") == "1 2"
+    expect retire(web, 2).status() == 200 and planned("image.id") == "1"
+  })
+}
+
+test "a retired name stays out of the plan when a later flag exposes it" {
+  with_os_and_web((_, web) => {
+    add_build(1, web, "old", changes: [put("/z", "worse")])
+    expect web.get("/images/1/clearance").json_at("cleared") == "true"
+    expect retire(web, 1).status() == 200 and add_flag(["worse"]) == 2
+    expect planned("image.id") == "" and planned("image.id", "?flag=2") == ""
+    expect web.get("/images/1/clearance").json_at("cleared") == "false"
+  })
+}
+
+test "retired names are listed by id, a page at a time" {
+  with_os_and_web((os, web) => {
+    add_build(1, os, "base", changes: [bad()])
+    add_build(2, web, "app", on: 1)
+    expect retire(web, 2).status() == 200 and retire(os, 1).status() == 200
+    expect planned("image.id") == ""
+
+    first = web.get("/retired?limit=1")
+    expect column(first, "id") == ["1"]
+    expect column(web.get("/retired?limit=1&after={first.text_at("next")}"), "id") == ["2"]
+  })
+}
+
+test "nobody waits for a retired source, but nobody is ready to use one that's exposed" {
+  with_os_and_web((os, web) => {
+    expect add_flag(["worse"]) == 2
+    add_build(1, os, "tool", changes: [bad()])
+    add_build(2, os, "base", on: 1)
+    expect retire(os, 2).status() == 200
+    add_build(3, web, "app", on: 2, changes: [put("/z", "worse")])
+    add_build(4, web, "job", changes: [copy_from(2, "/ssl", "/a"), copy_from(3, "/z", "/z")])
+    expect planned("image.id") == "1 3 4" and planned("wave") == "1 1 2"
+    expect planned_sources() == "[] [2→2] [2→2,3→3]" and planned("after") == "[] [] [3]"
+    expect planned("ready") == "true false false"
+
+    // The base doesn't expose this flag.
+    expect planned("image.id", "?flag=2") == "3 4" and planned("ready", "?flag=2") == "true false"
+
+    add_build(5, os, "base", changes: [put("/ssl", "good")])
+    expect retire(os, 5).status() == 200
+    expect planned_sources() == "[] [2→5] [2→5,3→3]" and planned("ready") == "true true false"
+  })
+}
+
+test "retiring a name breaks its cycle, until it's built again" {
+  with_os_and_web((os, web) => {
+    add_build(1, os, "base", changes: [bad()])
+    add_build(2, os, "cc", on: 1)
+    add_build(3, web, "sdk", on: 2)
+    add_build(4, os, "base", on: 3)
+    expect planned("cycle") == "[2,3,4] [2,3,4] [2,3,4]"
+
+    expect retire(web, 3).status() == 200
+    expect planned("image.id") == "4 2" and planned("wave") == "1 2"
+    expect planned("cycle") == "[] []" and planned("after") == "[] [4]"
+    expect planned("ready") == "false false"
+
+    add_build(5, web, "sdk", on: 3)
+    expect planned("cycle") == "[2,4,5] [2,4,5] [2,4,5]" and planned("wave") == "1 1 1"
+  })
+}
+
 test "a name is retired until it's built again, and only through its newest build" {
   with_os_and_web((os, web) => {
     add_build(1, web, "demo")

@@ -1,4 +1,5 @@
-// The rebuild plan, which has a step for each name whose newest build is exposed.
+// The rebuild plan, which has a step for each name whose newest build is exposed, unless it's
+// retired.
 import error
 import json { Json }
 import server/db { Tx }
@@ -56,8 +57,13 @@ fn flag_id(text: Str) -> Int {
   }
 }
 
-// `newest` has the newest build of each name.
-data Facts { histories: List<History>, builds: List<Build>, newest: List<Image> }
+// `newest` has the newest build of each name. `retired` can have older builds too.
+data Facts {
+  histories: List<History>,
+  builds: List<Build>,
+  newest: List<Image>,
+  retired: List<Int>,
+}
 
 fn read_facts(edit tx: Tx, only_flag: Int?) -> Facts {
   counted = counted_flags(edit tx, only_flag)
@@ -72,7 +78,8 @@ fn read_facts(edit tx: Tx, only_flag: Int?) -> Facts {
     select * from {images.all()} shown
     where id in (select max(id) from {access.images()} group by owner_id, name)
     """)
-  Facts { histories, builds, newest }
+  retired = tx.all<Int>("select image_id from {access.retirements()}")
+  Facts { histories, builds, newest, retired }
 }
 
 // A flag that's asked for counts even if it's withdrawn.
@@ -85,7 +92,8 @@ fn plan_from(facts: Facts, owner: Text?) -> Plan {
   builds = Map.of(facts.builds, build => (build.id, copy build))
   exposed = exposures.find(builds, facts.histories)
   newest = Map.of(facts.newest, image => (image.id.value, copy image))
-  steps = plans.plan(World { builds, exposed: Set.of(exposed.keys()) }).filter_map(step => {
+  world = World { builds, exposed: Set.of(exposed.keys()) }
+  steps = plans.plan(world, Set.of(facts.retired)).filter_map(step => {
     if owner is some(wanted) and newest[step.image].owner != wanted { return none }
     Step {
       image: newest[step.image],

@@ -2,15 +2,17 @@
 import ./sources { Source, World }
 import ./waves { Turn }
 
-// `after` has the builds to use that are still exposed.
+// `after` has the builds to use that have steps of their own.
 pub data Step { image: Int, sources: List<Source>, after: List<Int>, is_ready: Bool, turn: Turn }
 
-pub fn plan(world: World) -> List<Step> {
+// A name is retired if `retired` has its newest build.
+pub fn plan(world: World, retired: Set<Int>) -> List<Step> {
   require world.is_built_in_order()
 
-  // Each name whose newest build is exposed has one step, and no other has any.
+  // Each name whose newest build is exposed has one step unless it's retired. No other has any.
   claim every id: Int {
-    (world.exposed.has(id) and world.name_of(id) == id) == any step in result { step.image == id }
+    (world.exposed.has(id) and world.name_of(id) == id and not retired.has(id))
+      == any step in result { step.image == id }
   }
 
   claim result.all_distinct(step => step.image)
@@ -18,10 +20,21 @@ pub fn plan(world: World) -> List<Step> {
   // A step lists just its sources, each with the newest build of its name.
   claim every step in result { world.has_sources(step.image, step.sources) }
 
-  // It waits for just those that are exposed, and is ready exactly when there are none.
-  claim every step in result { lists_exposed_uses(step.after, step.sources, world.exposed) }
+  // It waits for just those that are exposed and aren't retired.
+  claim every step in result {
+    lists_waits(step.after, step.sources, world.exposed, retired)
+  }
+
+  // It's ready exactly when none is exposed, since a retired build still has its fault.
   claim every step in result {
     step.is_ready == has_no_exposed_use(step.sources, world.exposed)
+  }
+
+  // Nobody is held up without a reason that their step shows.
+  claim every step in result {
+    step.is_ready
+      or step.after.size > 0
+      or any source in step.sources { retired.has(source.use) and world.exposed.has(source.use) }
   }
 
   // Each that it waits for has a step, whose wave is earlier unless the two are in one cycle.
@@ -31,7 +44,8 @@ pub fn plan(world: World) -> List<Step> {
     }
   }
 
-  names = world.exposed.keys().filter(id => world.builds[id].newest_build == id)
+  names =
+    world.exposed.keys().filter(id => world.builds[id].newest_build == id and not retired.has(id))
   var sources_by_name = Map<Int, List<Source>>(), after = Map<Int, List<Int>>()
   for at, name in names {
     invariant every id: Int {
@@ -40,11 +54,11 @@ pub fn plan(world: World) -> List<Step> {
 
     invariant every id, listed in sources_by_name { world.has_sources(id, listed) }
     invariant every id, listed in sources_by_name {
-      lists_exposed_uses(after[id], listed, world.exposed)
+      lists_waits(after[id], listed, world.exposed, retired)
     }
 
     sources_by_name[name] = world.sources_of(name)
-    after[name] = exposed_uses(sources_by_name[name], world.exposed)
+    after[name] = waits(sources_by_name[name], world.exposed, retired)
   }
 
   prove every name, others in after { not others.has(name) }
@@ -53,7 +67,7 @@ pub fn plan(world: World) -> List<Step> {
     image: name,
     sources: sources_by_name[name],
     after: after[name],
-    is_ready: after[name].is_empty(),
+    is_ready: can_start(sources_by_name[name], world.exposed),
     turn: turns[name],
   })
 
@@ -62,7 +76,7 @@ pub fn plan(world: World) -> List<Step> {
     sources_by_name.get(step.image) == step.sources
       and after.get(step.image) == step.after
       and turns.get(step.image) == step.turn
-      and step.is_ready == step.after.is_empty()
+      and step.is_ready == has_no_exposed_use(step.sources, world.exposed)
   }
 
   prove every name, _ in after {
@@ -83,18 +97,7 @@ pub fn plan(world: World) -> List<Step> {
     prove waves.is_late_enough(step.image, step.turn, after, turns)
   }
 
-  prove every step in steps {
-    step.is_ready == has_no_exposed_use(step.sources, world.exposed)
-  } by {
-    ready_without_waits(step.after, step.sources, world.exposed)
-  }
-
   steps
-}
-
-proof fn ready_without_waits(after: [Int], sources: [Source], exposed: Set<Int>) {
-  require lists_exposed_uses(after, sources, exposed)
-  claim (after.size == 0) == has_no_exposed_use(sources, exposed)
 }
 
 spec fn comes_after(step: Step, other: Step) -> Bool {
@@ -110,19 +113,26 @@ spec fn has_no_exposed_use(sources: [Source], exposed: Set<Int>) -> Bool {
   every source in sources { not exposed.has(source.use) }
 }
 
-spec fn lists_exposed_uses(after: [Int], sources: [Source], exposed: Set<Int>) -> Bool {
+fn can_start(sources: [Source], exposed: Set<Int>) -> Bool {
+  claim result == has_no_exposed_use(sources, exposed)
+
+  not sources.any(source => exposed.has(source.use))
+}
+
+spec fn lists_waits(after: [Int], sources: [Source], exposed: Set<Int>, retired: Set<Int>) -> Bool {
   (every id in after {
-    exposed.has(id) and any source in sources { source.use == id }
+    exposed.has(id) and not retired.has(id) and any source in sources { source.use == id }
   })
     and every source in sources {
-      if exposed.has(source.use) { after.has(source.use) }
+      if exposed.has(source.use) and not retired.has(source.use) { after.has(source.use) }
     }
 }
 
-fn exposed_uses(sources: [Source], exposed: Set<Int>) -> List<Int> {
-  claim lists_exposed_uses(result, sources, exposed)
+fn waits(sources: [Source], exposed: Set<Int>, retired: Set<Int>) -> List<Int> {
+  claim lists_waits(result, sources, exposed, retired)
 
-  var ids = sources.map(source => source.use).filter(use => exposed.has(use))
+  var ids =
+    sources.map(source => source.use).filter(use => exposed.has(use) and not retired.has(use))
   ids.sort()
   ids.dedup()
   ids
