@@ -1179,7 +1179,7 @@ fn submit_to_both(
   }
 
   expect reply.status() == 201
-  world[id] = built
+  model.add(edit world, built)
 }
 
 // Submits random images as either team, and returns those that were accepted.
@@ -1327,6 +1327,32 @@ test "the server agrees with a plain model" (seed: u64) {
   })
 }
 
+test "retired names' images, clearance and reports are as if none had been retired" (seed: u64) {
+  set_time_limit(5m)
+  with_server(() => {
+    var rng = random.new(seed), world = Map<Int, Build>()
+    (flag, teams) = (flag_on(["bad"]), owners.map(owner => add_team(owner)))
+    for _ in 0..12 {
+      parent = rng.choice(world.keys())
+      change = some_small_edit(edit rng, world.values(), ["{rng.below(2)}"])
+      (team, name) = (rng.below(2), "image {rng.below(3)}")
+      submit_to_both(edit world, teams[team], owners[team], name, parent, [[change]])
+      images = admin().get("/images").body
+      expect retire(teams[team], world.size).status() == 200
+      expect admin().get("/images").body == images
+    }
+
+    for _, build in world {
+      expect_same_files(build, under: [])
+      expect_same_clearance(build, [copy flag])
+    }
+
+    expect_same_findings(world.values(), flag)
+    expect_same_order(world.values(), flag)
+    expect planned("image.id") == ""
+  })
+}
+
 // A third of these are copies from the first image, of a file or of a directory.
 fn some_crowded_edit(edit rng: random.Rng) -> Edit {
   path = List.filled_by(1 + rng.below(3), _ => copy ["a", "a0"][rng.below(2)])
@@ -1373,7 +1399,7 @@ fn expect_same_plan(builds: [Build], counted: [Flag], query: Str) {
         "\"introduces_fault\":{step.introduces_fault}",
         "\"sources\":[{sources.join(",")}]",
         "\"after\":{json.encode(step.after)}",
-        "\"ready\":{step.after.is_empty()}",
+        "\"ready\":{step.is_ready}",
         "\"cycle\":{json.encode(step.cycle)}",
         "\"wave\":{step.wave}",
       ]
@@ -1403,6 +1429,23 @@ fn some_small_edit(edit rng: random.Rng, builds: [Build], path: Names) -> Edit {
 
 test "the plan agrees with a plain model, as names are built again and again" (seed: u64) {
   set_time_limit(5m)
+  compare_plans(seed, retirements_per_build: 0)
+}
+
+test "the plan and /retired agree with a plain model, as names are retired and built again" (
+  seed: u64,
+) {
+  set_time_limit(5m)
+  compare_plans(seed, retirements_per_build: 2)
+}
+
+// Either team asks to retire one of the latest images, or one that isn't there yet.
+fn retire_in_both(edit rng: random.Rng, edit world: Map<Int, Build>, teams: [TestClient]) {
+  (team, id) = (rng.below(2), (world.keys().last() else 0) + 1 - rng.below(8))
+  expect retire(teams[team], id).status() == model.retire(edit world, owners[team], id)
+}
+
+fn compare_plans(seed: u64, retirements_per_build: Int) {
   with_server(() => {
     var rng = random.new(seed), world = Map<Int, Build>()
     var flags: List<Flag> = [flag_on(["bad"]), flag_on(["worse", "bad"]), flag_on(["worse"])]
@@ -1420,7 +1463,11 @@ test "the plan agrees with a plain model, as names are built again and again" (s
 
       (team, name) = (rng.below(2), "image {rng.below(2 + count / 20)}")
       submit_to_both(edit world, teams[team], owners[team], name, parent, stack)
-      if count % 5 == 4 { expect_same_plans(world.values(), flags) }
+      for _ in 0..retirements_per_build { retire_in_both(edit rng, edit world, teams) }
+      if count % 5 == 4 {
+        expect_same_plans(world.values(), flags)
+        expect retired() == model.retired(world).map(id => "{id}").join(" ")
+      }
     }
   })
 }

@@ -13,7 +13,8 @@ pub type Edit =
 // `origin` is an image, a layer and a path, and `placed_by` an image and a layer.
 pub data Entry { path: Names, text: Text, origin: (Int, Int, Text), placed_by: (Int, Int) }
 
-// `history` has every file that any of its layers has written, including its parents'.
+// `history` has every file that any of its layers has written, including its parents'. All of a
+// name's builds say whether it's retired.
 pub data Build {
   id: Int,
   owner: Text,
@@ -21,6 +22,7 @@ pub data Build {
   files: List<Entry> = [],
   history: List<Entry> = [],
   built_from: List<Int> = [],
+  is_retired: Bool = false,
 }
 
 pub data Flag { id: Int, texts: List<Text>, is_withdrawn: Bool = false }
@@ -52,7 +54,14 @@ pub fn build(
 ) -> Build {
   var made = Build { id, owner, name }, misplaced = List<Refusal>()
   if parent is some(base) {
-    made = Build { ..world.get(base) else fail Refusal.other, id, owner, name, built_from: [base] }
+    made = Build {
+      ..world.get(base) else fail Refusal.other,
+      id,
+      owner,
+      name,
+      built_from: [base],
+      is_retired: false,
+    }
   }
 
   for at, edits in stack {
@@ -153,6 +162,33 @@ pub fn waves(builds: [Build], texts: [Text]) -> List<List<Int>> {
   done
 }
 
+// ## Retired names
+
+// Adds a build, which brings its name back.
+pub fn add(edit world: Map<Int, Build>, built: Build) {
+  world[built.id] = built
+  set_retired(edit world, built.id, false)
+}
+
+// Returns the reply's status.
+pub fn retire(edit world: Map<Int, Build>, caller: Str, id: Int) -> Int {
+  if not world.has(id) { return 404 }
+  if world[id].owner != caller { return 403 }
+  if newest_of(world, id) != id { return 409 }
+  set_retired(edit world, id, true)
+  200
+}
+
+fn set_retired(edit world: Map<Int, Build>, id: Int, is_retired: Bool) {
+  for other in world.keys() {
+    if world[other].has_name_of(world[id]) { world[other].is_retired = is_retired }
+  }
+}
+
+pub fn retired(world: Map<Int, Build>) -> List<Int> {
+  world.keys().filter(id => world[id].is_retired and newest_of(world, id) == id).sorted()
+}
+
 // ## The rebuild plan
 
 // Each source is the image that it was built from, and the one to use.
@@ -162,6 +198,7 @@ pub data Step {
   introduces_fault: Bool,
   sources: List<(Int, Int)>,
   after: List<Int>,
+  is_ready: Bool,
   cycle: List<Int> = [],
   wave: Int = 1,
 }
@@ -205,6 +242,7 @@ pub fn plan(builds: [Build], counted: [Flag]) -> List<Step> {
   texts = counted.flat_map(flag => copy flag.texts)
   var steps = List<Step>()
   for each in builds.filter(each => newest_of(world, each.id) == each.id and each.exposes(texts)) {
+    if each.is_retired { continue }
     sources = sources_of(world, each.id, texts).map(was => (was, newest_of(world, was)))
     steps.push(Step {
       image: each.id,
@@ -215,7 +253,9 @@ pub fn plan(builds: [Build], counted: [Flag]) -> List<Step> {
       sources,
       after: world.keys()
         .filter(id => world[id].exposes(texts) and sources.any(((_, use)) => use == id))
+        .filter(id => not world[id].is_retired)
         .sorted(),
+      is_ready: sources.all(((_, use)) => not world[use].exposes(texts)),
     })
   }
 
