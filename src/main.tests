@@ -915,6 +915,50 @@ test "a plan shows one moment, while flags and images change around it" {
   })
 }
 
+test "a name that's retired twice at once is listed once, and nobody else gets in" {
+  set_time_limit(2m)
+  with_os_and_web((os, web) => {
+    add_build(1, web, "demo", changes: [bad()])
+    callers = [web, os, web]
+    statuses = simulate(only: [], () => tasks.map_index(3, at => retire(callers[at], 1).status()))
+    expect statuses == [200, 403, 200]
+    expect retired() == "1" and planned("image.id") == ""
+  })
+}
+
+test "a build keeps its step, even if its name is being retired at the same time" {
+  set_time_limit(2m)
+  with_os_and_web((_, web) => {
+    add_build(1, web, "demo", changes: [bad()])
+    delay = each(0ms, 1ms, 5ms, 20ms)
+    replies = simulate(only: [], () => tasks.map_index(2, at => match at {
+      0 => submit(web, "demo", 1, [[]])
+      else => {
+        wait(delay)
+        retire(web, 1)
+      }
+    }))
+
+    expect replies[0].int_at("id") == 2
+    expect replies[1].status() == 200 or replies[1].text_at("code") == "not_newest"
+    expect retired() == "" and planned("image.id") == "2"
+  })
+}
+
+test "a retirement that was answered is kept whatever fails, and one that wasn't can be repeated" {
+  set_time_limit(5m)
+  with_os_and_web((_, web) => {
+    add_build(1, web, "demo", changes: [bad()])
+    reply = simulate(() => retire(web, 1))
+    kill()
+    start([])
+
+    if reply.end is :status(200) { expect retired() == "1" }
+    expect planned("image.id") == if retired() == "1" { "" } else { "1" }
+    expect retire(web, 1).status() == 200 and retired() == "1"
+  })
+}
+
 type Onlooker = asks_clearance | builds_on_it | copies_from_it
 
 // Tries again and again to use the first image, which may not be there yet.
