@@ -74,10 +74,7 @@ fn read_facts(edit tx: Tx, only_flag: Int?) -> Facts {
         as built_from
     from {access.images()}
     """)
-  newest = tx.all<Image>("""
-    select * from {images.all()} shown
-    where id in (select max(id) from {access.images()} group by owner_id, name)
-    """)
+  newest = tx.all<Image>("select * from {images.newest()} shown")
   retired = tx.all<Int>("select image_id from {access.retirements()}")
   Facts { histories, builds, newest, retired }
 }

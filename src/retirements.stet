@@ -1,7 +1,6 @@
 // An owner retires a name that's no longer built. What's saved is its newest build, so the next
 // build brings the name back without any write here.
 import error
-import sql
 import server/db { Page, Tx }
 import server/http { SignedIn }
 import server/owned
@@ -18,11 +17,13 @@ pub fn add_routes(edit router: http.Router<Text>) {
 // if it had been saved first.
 fn retire(caller: SignedIn<Text>, edit tx: Tx, id: Int) -> Image {
   image = images.get(edit tx, id)
-  if tx.one<Int>("select id from {access.images_of(caller)} where id = {id}") is none {
+  own = access.images_of(caller)
+  if tx.one<Int>("select id from {own} where id = {id}") is none {
     fail error.forbidden("Only its owner can retire a name.")
   }
 
-  if tx.one<Int>("select id from {newest_builds()} newest where id = {id}") is none {
+  if tx.one<Int>("select id from {own} where name = {image.name} and id > {id} limit 1")
+      is not none {
     fail error.conflict("That name has a newer build.", code: "not_newest")
   }
 
@@ -33,19 +34,6 @@ fn retire(caller: SignedIn<Text>, edit tx: Tx, id: Int) -> Image {
 }
 
 fn list_retired(_: SignedIn<Text>, paging: owned.Wanted<100>) -> Page<Image> {
-  rows = images.all().where("""
-    id in (select newest.id from {newest_builds()} newest
-      join {access.retirements()} on retirement.image_id = newest.id)
-    """)
+  rows = images.newest().where("id in (select image_id from {access.retirements()})")
   db.page<Image>(rows, "id", paging.page())
-}
-
-data NewestBuild is sql.Row { id: Int }
-
-fn newest_builds() -> sql.Rows<NewestBuild> {
-  """
-    select image.id from {access.images()}
-    where not exists (select 1 from {access.images()} later
-      where later.owner_id = image.owner_id and later.name = image.name and later.id > image.id)
-    """
 }
