@@ -1,4 +1,5 @@
-"""Checks the rebuild plan of 2,000 names with ten builds each and 50 flags, as a chain and a cycle."""
+"""Checks the rebuild plan of 2,000 names with ten builds each and 50 flags, as a chain and a cycle,
+and then retires them."""
 import time
 from concurrent.futures import ThreadPoolExecutor
 
@@ -32,6 +33,15 @@ def timed_steps(service):
     return steps
 
 
+def retired_ids(service):
+    page = service.get("/retired")
+    items = page["items"]
+    while page.get("next"):
+        page = service.get(f"/retired?after={page['next']}")
+        items += page["items"]
+    return [image["id"] for image in items]
+
+
 def check_chain(build_chain, flags_of):
     """`build_chain` makes each name wait for the one before it, and returns their newest builds."""
     with running() as service:
@@ -56,3 +66,15 @@ def check_chain(build_chain, flags_of):
         steps = timed_steps(service)
         assert [step["image"]["id"] for step in steps] == everyone
         assert all((step["wave"], step["ready"], step["cycle"]) == (1, False, everyone) for step in steps)
+
+        # Retiring it leaves a chain again, whose first step can't start on that exposed source.
+        teams[0].retire(newest[0])
+        steps = timed_steps(service)
+        assert [step["image"]["id"] for step in steps] == newest[1:]
+        for at, step in enumerate(steps):
+            assert (step["wave"], step["ready"], step["cycle"]) == (at + 1, False, [])
+
+        for name, image in enumerate(newest):
+            teams[name % len(teams)].retire(image)
+        assert timed_steps(service) == []
+        assert retired_ids(service) == everyone

@@ -54,6 +54,9 @@ class Service:
     def add_image(self, name, parent, layers):
         return self.submit(name, parent, layers, 201)["id"]
 
+    def retire(self, image):
+        assert self.call(f"/images/{image}/retire", {}, 200)["id"] == image
+
     def add_team(self, name):
         account = self.call("/accounts", {"name": name, "role": "team"}, 201)["id"]
         return Service(self.call(f"/accounts/{account}/token", {}, 201)["token"])
