@@ -32,8 +32,8 @@ PORT default to 127.0.0.1 and 8080, and QUOTA_MB, which is what each account may
 
 ## Following the rebuild plan
 
-The plan has one step for each owner and name whose newest build exposes any flag in force. Ask for
-your own steps, and do those that are `ready`. To go on from the example above:
+The plan has one step for each owner and name whose newest build exposes any flag in force, unless
+it's retired. Ask for your own steps, and do those that are `ready`. To go on from the example above:
 
     api '/rebuild-plan?owner=admin'  # base is ready. app isn't, and comes after image 1
     api /images '{"name": "base", "layers": [{"changes": [
@@ -48,7 +48,7 @@ your own steps, and do those that are `ready`. To go on from the example above:
 | `image`, `flags` | This is your newest build, and the flags that are visible in it. Submit another of that name |
 | `sources` | Wherever you built on or copied from `was`, take `use`. If you build on your own last build, start again from these, since that still has the fault |
 | `introduces_fault` | If it's true, a flagged file came from a build of this name, so new sources won't be enough. Replace or remove it. `/flags/:id/images/:image/files` says where it is |
-| `ready`, `after` | Start if you're ready. Otherwise wait until the images in `after` have been rebuilt, and ask again, since `use` will have changed |
+| `ready`, `after` | Start if you're ready. Otherwise wait until the images in `after` have been rebuilt, and ask again, since `use` will have changed. If you aren't ready and `after` is empty, a `use` is retired and exposed (see below) |
 | `cycle` | These steps wait for each other, so none is ready. Agree with their owners on who breaks it, by submitting a build that isn't exposed |
 | `wave` | The round that your step comes in. Steps are sorted by it, and then by image id |
 
@@ -57,6 +57,25 @@ whole plan, so `after` may name other teams' images.
 
 For an urgent fix, add `flag=N`. Then only that flag counts, even if it's withdrawn, so a build that
 you're told to use may still expose another.
+
+## Retiring a name
+
+If you've stopped building a name, retire it by the id of its newest build. Only its owner can. To go
+on from the examples above:
+
+    api /images '{"name": "demo", "parent": 1, "layers": [{"changes": []}]}'  # image 6 gets a step
+    curl -s -X POST 127.0.0.1:8080/images/6/retire -H "Authorization: Bearer $ADMIN_TOKEN"
+    api /rebuild-plan  # {"steps":[]}
+    api /retired       # image 6
+
+The name is then out of the plan, even for later flags, until you submit another build of it. If
+that's already happened, you get 409 and `not_newest`. Its builds can still be read, built on and
+copied from, and their clearance, flags' reports and the rebuild order don't change.
+
+Retiring fixes nothing, so **a step isn't `ready` while a build that it's told to use is retired and
+exposed.** That build isn't in its `after`, `cycle` or `wave`, since nobody is going to rebuild it. If
+the step is yours, look for a `use` that `/retired` lists and that isn't cleared. Move to another
+source, or ask its owner for a new build.
 
 ## Routes
 
@@ -67,8 +86,10 @@ All but /healthz need a bearer token. ADMIN_TOKEN is the first maintainer's.
 | `POST /accounts` | A maintainer adds an account, with a `name`, and `team` or `maintainer` as its `role` |
 | `POST /accounts/:id/token` | A maintainer issues its token, which ends the last one. For the admin's, change ADMIN_TOKEN |
 | `POST /images` | Submits an image, which the caller then owns |
+| `POST /images/:id/retire` | Its owner retires the name whose newest build this is. It takes no body, and can be repeated |
 | `POST /flags`, `POST /flags/:id/withdraw` | A maintainer raises or withdraws a flag |
 | `GET /accounts`, `/images?owner=&name=`, `/flags` | Lists them |
+| `GET /retired` | Lists the newest build of each name that's now retired |
 | `GET /images/:id`, `/images/:id/layers/:number`, `/flags/:id` | Shows one. Layers are numbered from 1 |
 | `GET /images/:id/files?under=&fate=` | The image's final contents, or else its `buried` or `replaced` files |
 | `GET /images/:id/clearance` | Whether it's `cleared`, and how it stands with each flag |
@@ -127,10 +148,11 @@ the SQL that feeds them or saves their answers, or the handlers that join them u
   that's after all such images that it's directly built from. `after` has those images, and no
   others (src/rebuilds.stet). That's about the builds that it was made from, and not newer ones of
   the same names (see NOTES.md).
-- Given which images are exposed and each name's newest build, the plan has exactly one step for each
-  name whose newest build is exposed, and no other (src/plans.stet). A step has all of its sources and
-  no others, each with the newest build of its name (src/sources.stet). `after` has just the builds
-  to use that are exposed, and the step is ready exactly when there are none.
+- Given which images are exposed, which were retired and each name's newest build, the plan has
+  exactly one step for each name whose newest build is exposed and wasn't retired, and no other
+  (src/plans.stet). A step has all of its sources and no others, each with the newest build of its
+  name (src/sources.stet). `after` has just the builds to use that are exposed and weren't retired.
+  The step is ready exactly when none of the builds to use is exposed, retired or not.
 - A step's wave is later than that of each step it waits for, unless they have the same wave and the
   same `cycle`, which lists both. That a `cycle` has just the steps that wait for each other, and that
   no wave is later than it need be, are only tested.
@@ -145,6 +167,9 @@ the SQL that feeds them or saves their answers, or the handlers that join them u
   the two options, that its lists are in order with no repeats, and that it shows one moment. It's
   compared with the plain model, and its cycles and waves are tried on every way that four steps can
   wait for each other.
+- Retiring a name: that only its owner can, the order of the refusals, what `/retired` lists, and that
+  no image, clearance or report changes. These are compared with the plain model. It's also tried
+  during a crash, and at the same time as a new build.
 - That an image is saved whole or not at all, despite crashes and lost replies, and that callers at
   the same time never see part of one. The gate tries a sample of the faults and orders.
 - Who may do what, that no route adds rows to a saved image, and that generated requests get no 500.
@@ -168,4 +193,4 @@ The database refuses these, whichever program sends them:
 - A token for the admin, who only has ADMIN_TOKEN.
 
 It doesn't stop another program from adding rows to a saved image. In this program, the compiler
-checks that only the five functions listed in src/main.stet write to the database.
+checks that only the six functions listed in src/main.stet write to the database.
