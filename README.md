@@ -119,43 +119,49 @@ may images that are built on it or copy from it. Submitting its layers again sho
 
 ## What's proved
 
-These cover the calculations, for any input, whenever a calculation doesn't panic. They don't cover
-the SQL that feeds them or saves their answers, or the handlers that join them up.
+Each of these is about one calculation, and holds for any input unless that calculation panics. The
+SQL that finds its input or saves its answer is only tested, and so is the code that passes one
+calculation's answer to the next.
 
 - The nearest layer that mentions a path decides what's there, however the layers are split between
   an image and its parents. Hiding a directory hides everything inherited beneath it, and nothing
   else (src/layers.stet).
-- A list of changes that's accepted writes and hides exactly what it says. A copy keeps the edition
-  and the origin of each file that was found at its source (src/changes.stet).
-- Taken by itself, a list of changes is refused exactly when it writes a path twice, writes beneath
-  one of its own files or at /, copies nothing, or copies to a path that isn't allowed. The refusal
-  names a change that has that problem. Which paths are allowed is only tested, as are the limits on
-  size.
-- Layers that pass those checks and the limits on size are refused exactly when a copy would write a
-  file where a directory is. So a copy only buries a file by writing beneath it (src/builds.stet).
-  The refusal's code, the copy that it names, and that any other refusal comes first are only tested.
-- No file that a layer shipped is forgotten, and each is called visible, buried or replaced by what's
-  at its path in the end. Whichever it is, its origin and placing layer are those of the last file of
-  that edition that was put at that path (src/contents.stet).
-- Saving only an image's differences loses nothing, in a lineage of any length. Taking the nearest
-  row for each path and edition gives back every file's fate, origin and placing layer, and adding up
-  `fate` less `was` gives the number of flagged files with each fate (src/lineages.stet). That proof
-  uses the real code that makes and loads rows, but a description of the two queries.
-- An image is cleared exactly when none of the visible editions that were found in it has a flag in
-  force, among the flags that were found. Its `flags` are just those in force whose editions were
-  found, each with the worst fate (src/clearance.stet).
-- Of the exposed images that were found, each that still needs rebuilding gets the earliest wave
-  that's after all such images that it's directly built from. `after` has those images, and no
-  others (src/rebuilds.stet). That's about the builds that it was made from, and not newer ones of
-  the same names (see NOTES.md).
-- Given which images are exposed, which were retired and each name's newest build, the plan has
-  exactly one step for each name whose newest build is exposed and wasn't retired, and no other
-  (src/plans.stet). A step has all of its sources and no others, each with the newest build of its
-  name (src/sources.stet). `after` has just the builds to use that are exposed and weren't retired.
-  The step is ready exactly when none of the builds to use is exposed, retired or not.
-- A step's wave is later than that of each step it waits for, unless they have the same wave and the
-  same `cycle`, which lists both. That a `cycle` has just the steps that wait for each other, and that
-  no wave is later than it need be, are only tested.
+- A layer that's accepted writes and hides exactly what its changes say. A copy keeps the edition and
+  the origin of each file that was found at its source (src/changes.stet).
+- Taken by itself, a layer is refused exactly when it writes a path twice, writes beneath one of its
+  own files or at /, copies nothing, or copies to a path that isn't allowed. The refusal names a change
+  that has that problem. Which paths are allowed is only tested.
+- Once layers are past those checks and the checks on size, they're refused exactly when a copy would
+  put a file in place of a directory. So a copy only buries a file by writing beneath it
+  (src/builds.stet). Only a directory that has a visible file counts, so a copy onto an empty one isn't
+  refused. The checks on size are only tested, as is which refusal you get and which copy it names.
+- No file that a layer shipped is forgotten. Each is called visible, buried or replaced by what's at
+  its path in the end. Its `origin` and `placed_by` are from the last time that its edition was put at
+  that path (src/contents.stet).
+- An image only saves how it differs from its parent, and that loses nothing, however many ancestors
+  it has. Every file reads back with its fate, `origin` and `placed_by`, and a flag's counts of visible,
+  buried and replaced files are right (src/lineages.stet). The proof uses a description of the two
+  queries that read them, and not the SQL itself.
+- Given an image's files and the flags on them, it's cleared exactly when no visible file has a flag
+  in force. Its `flags` are just the flags in force whose files it has had, each with the worst fate
+  (src/clearance.stet).
+
+The rest take as given which images are exposed, what each is built from, which is each name's newest
+build, and which were retired. Finding those out is only tested.
+
+- In the rebuild order, an image comes `after` just those that it's directly built from and that are
+  in the order too. It gets the earliest wave that's later than theirs (src/rebuilds.stet). That's
+  about the very builds that it was made from, and not newer ones of the same names.
+- The plan has exactly one step for each name whose newest build is exposed and isn't retired, and no
+  other (src/plans.stet).
+- A step has all of its sources and no others, and each `use` is the newest build of that source's
+  name (src/sources.stet). NOTES.md says what counts as a source.
+- A step is `ready` exactly when no `use` is exposed, whether or not it's retired. `after` has each
+  `use` that's exposed and isn't retired, and nothing else.
+- A step's wave is later than that of each step it waits for, unless they share a wave and a `cycle`
+  that lists both (src/waves.stet). This rests on a library's ordering of the steps, which is checked
+  on every call. That a `cycle` has just the steps that wait for each other, and that no wave is later
+  than it need be, are only tested.
 
 ## What's only tested
 
