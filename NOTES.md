@@ -30,6 +30,8 @@
     the highest id.
 13. Nobody else can retire my name, not even a maintainer.
 14. Retiring a name never changes an image or its clearance.
+15. The rebuild order and the plan follow these rules however old the builds that they rest on, and a
+    year of daily builds doesn't stop either from answering.
 
 ## Other rules
 

@@ -1,4 +1,5 @@
 // Where flagged files are. Each report is read from one snapshot of the database.
+import error
 import json { Json }
 import sql { Row }
 import server/db { Page, Tx }
@@ -17,8 +18,12 @@ pub fn add_routes(edit router: http.Router<Text>) {
   router.query("GET /images/:id/clearance", show_clearance)
   router.query("GET /flags/:id/images", list_findings)
   router.query("GET /flags/:id/images/:image/files", list_flagged_files)
-  router.query("GET /flags/:id/rebuild-order", show_rebuild_order)
+  router.with(whole_report, large => large.read("GET /flags/:id/rebuild-order", show_rebuild_order))
 }
+
+// A report that isn't paged has to answer however long it is, so it gets more than the usual time
+// and memory. It should be a long read, since those leave most connections to other callers.
+pub const whole_report = http.Options { cpu: 20s, time_limit: 10m, memory: 2 << 30 }
 
 // ## One image's clearance
 
@@ -99,8 +104,16 @@ data ExposedRow is Row {
   introduces_fault: Bool,
 }
 
-fn show_rebuild_order(_: SignedIn<Text>, edit tx: Tx, id: Int) -> RebuildOrder {
-  rows = exposed_images(edit tx, flags.get(edit tx, id).editions)
+// A flag's editions never change, so they needn't be read in the same snapshot as the images. The
+// order is worked out on another thread, so that it doesn't hold up other requests.
+fn show_rebuild_order(_: SignedIn<Text>, request: http.Request, id: Int) -> http.Response {
+  editions = db.snapshot(tx => flags.get(edit tx, id)).editions
+  var rows = List<ExposedRow>()
+  db.each_batch<ExposedRow, error.Error>(images_to_rebuild(editions), batch => rows.append(batch))
+  http.json(200, request.compute(() => json.encode(order_from(rows))))
+}
+
+fn order_from(rows: [ExposedRow]) -> RebuildOrder {
   turns = rebuilds.plan(rows.map(row => Exposed {
     id: row.image.id.value,
     newest_build: row.newest_build,
@@ -108,7 +121,7 @@ fn show_rebuild_order(_: SignedIn<Text>, edit tx: Tx, id: Int) -> RebuildOrder {
   }))
 
   var steps = List<Step>()
-  for ExposedRow { image, introduces_fault, .. } in take rows {
+  for ExposedRow { image, introduces_fault, .. } in rows {
     if turns.get(image.id.value) is some(turn) {
       steps.push(Step { wave: turn.wave, image, after: turn.after, introduces_fault })
     }
@@ -118,21 +131,23 @@ fn show_rebuild_order(_: SignedIn<Text>, edit tx: Tx, id: Int) -> RebuildOrder {
   RebuildOrder { steps }
 }
 
-fn exposed_images(edit tx: Tx, editions: [Text]) -> List<ExposedRow> {
-  tx.all<ExposedRow>("""
-    select shown.*, newest.id as newest_build,
-      array(select source_id from {access.dependencies()} where dependency.image_id = image.id order by 1)
-        as built_from,
-      image.id in (select origin_image from {access.traces()}
-        where edition = any({editions}::text[]) and fate = 'visible' and origin_image = trace.image_id)
-        as introduces_fault
-    from {traces.tallies(editions)} tally
-      join {access.images()} on image.id = tally.image_id
-      join {images.all()} shown on shown.id = image.id
-      cross join lateral (select build.id from {access.images()} build
-        where build.owner_id = image.owner_id and build.name = image.name
-        order by build.id desc limit 1) newest
-    where status = 'visible'
-    order by image.id
-    """)
+// The exposed builds of each name whose newest build is one of them. A name that's been fixed is
+// dropped as a whole, so its old builds are never sent.
+fn images_to_rebuild(editions: [Text]) -> sql.Statement<ExposedRow> {
+  """
+    select shown.*, newest_build, introduces_fault,
+      array(select source_id from {access.dependencies()} where dependency.image_id = shown.id order by 1)
+        as built_from
+    from (
+      select owner_id, name, max(id) as newest_build,
+        array_agg(id) as ids, array_agg(introduces_fault) as introduces
+      from {traces.exposing(editions)} exposed join {access.images()} on image.id = exposed.image_id
+      group by owner_id, name
+    ) named
+      cross join unnest(ids, introduces) build (id, introduces_fault)
+      join {images.all()} shown on shown.id = build.id
+    where newest_build = (select max(image.id) from {access.images()}
+      where image.owner_id = named.owner_id and image.name = named.name)
+    order by shown.id
+    """
 }

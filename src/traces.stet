@@ -99,6 +99,30 @@ pub fn tallies(editions: [Text]) -> sql.Rows<Tally> {
     """
 }
 
+// `introduces_fault` says that the image's own layers put one of the files that it exposes.
+pub data Exposing is Row { image_id: Int, introduces_fault: Bool }
+
+// The images whose tally of visible files is above zero. Only an ancestor that changes that count
+// is added in, so a long line of builds that each put the file again costs no more than its length.
+pub fn exposing(editions: [Text]) -> sql.Rows<Exposing> {
+  """
+    with step as (
+      select image_id,
+        count(*) filter (where fate = 'visible') - count(*) filter (where was = 'visible') as visible,
+        bool_or(fate = 'visible' and origin_image = image_id) as introduces_fault
+      from {access.traces()} where edition = any({editions}::text[]) group by image_id)
+    select image_id, bool_or(introduces_fault) as introduces_fault
+    from (
+      select image_id, 0 as visible, introduces_fault from step
+      union all
+      select heir, visible, false from step cross join unnest(array(
+        select lineage.image_id from {access.lineage()} where ancestor_id = step.image_id)) heir
+      where visible <> 0
+    ) part
+    group by image_id having sum(visible) > 0
+    """
+}
+
 // ## Showing
 
 pub data ShownFile is Json {
