@@ -1,15 +1,20 @@
 """Eight teams' names that are each built once a day, for as many days as a script needs."""
 from concurrent.futures import ThreadPoolExecutor
 
-from service import sql
+from service import put, sql
 
 TEAMS = 8
+LIBRARIES = [put(f"/lib/{n}", f"bad {n}") for n in range(50)]
 
 # Checking these takes most of the time that it takes to add rows.
 DROP_FOREIGN_KEYS = """
     alter table trace drop constraint if exists trace_image_id_fkey;
     alter table lineage drop constraint if exists lineage_image_id_fkey,
         drop constraint if exists lineage_ancestor_id_fkey;"""
+
+
+def flag_libraries(admin):
+    return [admin.add_flag([f"bad {n}"]) for n in range(len(LIBRARIES))]
 
 
 def at_once(callers, ask):
