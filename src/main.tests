@@ -619,6 +619,21 @@ test "a name's earlier builds pass their sources on, but only while they're expo
   })
 }
 
+test "a source is passed on through 300 of a name's builds, which are all in the order" {
+  set_time_limit(5m)
+  with_os_and_web((os, web) => {
+    add_build(1, os, "base", changes: [bad()])
+    for id in 2..=301 { add_build(id, web, "app", on: id - 1) }
+    add_build(302, os, "base", changes: [put("/ssl", "good")])
+    expect planned("image.id") == "301" and planned_sources() == "[1→302]"
+    expect planned("ready") == "true" and planned("introduces_fault") == "false"
+
+    order = web.get("/flags/1/rebuild-order")
+    expect column(order, "image.id", "steps") == List.filled_by(300, at => "{at + 2}")
+    expect column(order, "wave", "steps") == List.filled_by(300, at => "{at + 1}")
+  })
+}
+
 test "another team's image of the same name is another name" {
   with_os_and_web((os, web) => {
     add_build(1, os, "base", changes: [bad()])

@@ -8,23 +8,13 @@ from pathlib import Path
 
 sys.dont_write_bytecode = True
 sys.path.insert(0, str(Path(__file__).parent / "support"))
-from service import copy, put, running, sql, wait_until
+from service import copy, put, running, sql, traces_read
 
 # The large images have 300,000 rows between them, and the small ones a few hundred.
 MOST_ROWS = 1000
 
 # Postgres may plan a statement differently after its fifth use.
 REPEATS = 8
-
-
-def traces_read():
-    # A connection reports the last of its counts as it closes.
-    others = """select count(*) from pg_stat_activity where datname = current_database()
-        and backend_type = 'client backend' and pid <> pg_backend_pid()"""
-    wait_until(lambda: int(sql(others)) == 0, "the server's connections didn't close")
-    return int(sql("""select seq_tup_read
-        + (select sum(idx_tup_read) from pg_stat_user_indexes where relname = 'trace')
-        from pg_stat_user_tables where relname = 'trace'"""))
 
 
 def check(name, work):

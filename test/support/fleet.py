@@ -8,6 +8,7 @@ LIBRARIES = [put(f"/lib/{n}", f"bad {n}") for n in range(50)]
 
 # Checking these takes most of the time that it takes to add rows.
 DROP_FOREIGN_KEYS = """
+    set client_min_messages = warning;
     alter table trace drop constraint if exists trace_image_id_fkey;
     alter table lineage drop constraint if exists lineage_image_id_fkey,
         drop constraint if exists lineage_ancestor_id_fkey;"""

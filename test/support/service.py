@@ -101,3 +101,13 @@ def psql(*arguments):
 
 def sql(statement):
     return subprocess.run(psql("-c", statement), check=True, stdout=subprocess.PIPE, text=True).stdout
+
+
+def traces_read():
+    # A connection reports the last of its counts as it closes.
+    others = """select count(*) from pg_stat_activity where datname = current_database()
+        and backend_type = 'client backend' and pid <> pg_backend_pid()"""
+    wait_until(lambda: int(sql(others)) == 0, "the server's connections didn't close")
+    return int(sql("""select seq_tup_read
+        + (select sum(idx_tup_read) from pg_stat_user_indexes where relname = 'trace')
+        from pg_stat_user_tables where relname = 'trace'"""))
