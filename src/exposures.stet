@@ -1,4 +1,4 @@
-// Finds the flags that are visible in every image at once. Reading each image by itself would read
+// Finds the flags that are visible in many images at once. Reading each image by itself would read
 // a base's rows again for all that's built on it. So this walks down from each image to its
 // children, applying an image's rows on the way down and undoing them on the way back.
 import sql { Row }
@@ -14,10 +14,11 @@ pub data History is Row { flags: List<Int>, images: List<Int>, origins: List<Int
 // `flags` ascend. `introduces_fault` says that one of their files came from a build of this name.
 pub data Exposure { flags: List<Int>, introduces_fault: Bool }
 
-// Returns just the images that are exposed.
-pub fn find(builds: Map<Int, Build>, histories: [History]) -> Map<Int, Exposure> {
+// Returns just those of `wanted` that are exposed. It has to have their ancestors too, and `builds`
+// has to have each origin in `histories`.
+pub fn find(wanted: [Build], builds: Map<Int, Build>, histories: [History]) -> Map<Int, Exposure> {
   var children = Map<Int?, List<Build>>()
-  for _, build in builds { children.get_or_insert(build.parent, []).push(build) }
+  for build in wanted { children.get_or_insert(build.parent, []).push(build) }
 
   tree = Tree { children, changes: changes_by_image(builds, histories) }
   var visible = Visible.empty(histories), found = Map<Int, Exposure>()

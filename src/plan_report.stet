@@ -2,6 +2,7 @@
 // retired.
 import error
 import json { Json }
+import sql
 import server/db { Tx }
 import server/http { SignedIn }
 import server/verbs { Verbs }
@@ -10,15 +11,12 @@ import ./exposures { Build, History }
 import ./flags
 import ./images { Image }
 import ./plans
+import ./reports
 import ./sources { World }
 import ./traces
 
-// The plan covers every image, and a cycle's size is squared in its JSON. So it gets more than the
-// usual time and memory.
-const options = http.Options { cpu: 20s, memory: 2 << 30 }
-
 pub fn add_routes(edit router: http.Router<Text>) {
-  router.with(options, large => large.read("GET /rebuild-plan", show_plan))
+  router.with(reports.whole_report, large => large.read("GET /rebuild-plan", show_plan))
 }
 
 data Step is Json {
@@ -42,7 +40,8 @@ data Filter is http.Query { flag: Text?? = none, owner: Text? = none }
 // neither a connection nor other requests.
 fn show_plan(_: SignedIn<Text>, request: http.Request, filter: Filter) -> http.Response {
   only_flag = filter.flag.map(text => flag_id(text else ""))
-  facts = db.snapshot(tx => read_facts(edit tx, only_flag))
+  var nothing = ()
+  facts = db.long_snapshot(edit nothing, (tx, _) => read_facts(edit tx, only_flag))
   http.json(200, request.compute(() => json.encode(plan_from(facts, filter.owner))))
 }
 
@@ -57,26 +56,60 @@ fn flag_id(text: Str) -> Int {
   }
 }
 
-// `newest` has the newest build of each name. `retired` can have older builds too.
+// `needed` has the builds whose files can matter, and `histories` has just their rows. `mentioned`
+// has the other builds that they're made from, or that their files came from, since the plan needs
+// those builds' names. `newest` has the newest build of each name. `retired` can have older builds.
 data Facts {
+  needed: List<Build>,
   histories: List<History>,
-  builds: List<Build>,
+  mentioned: List<Build>,
   newest: List<Image>,
   retired: List<Int>,
 }
 
 fn read_facts(edit tx: Tx, only_flag: Int?) -> Facts {
+  // Postgres expects far too much of a recursive statement, and would spend a second compiling it.
+  _ = tx.one<Text>("select set_config('jit', 'off', true)")
+
   counted = counted_flags(edit tx, only_flag)
-  histories = tx.all<History>("select * from {traces.histories(counted)}")
-  builds = tx.all<Build>("""
-    select id, parent_id as parent, max(id) over (partition by owner_id, name) as newest_build,
+  newest = tx.all<Image>("select * from {images.newest()} shown")
+  needed = needed_builds(edit tx, newest.map(image => image.id.value))
+  ids = Set.of(needed.map(build => build.id))
+  histories = tx.all<History>("select * from {traces.histories(counted, ids)}")
+
+  var others = Set.of(needed.flat_map(build => copy build.built_from))
+  for history in histories { others.extend(history.origins.filter_map(origin => origin)) }
+  mentioned = tx.all<Build>(
+    "select * from {all_builds()} build where id = any({others.difference(ids).keys()})"
+  )
+  retired = tx.all<Int>("select image_id from {access.retirements()}")
+  Facts { needed, histories, mentioned, newest, retired }
+}
+
+fn all_builds() -> sql.Rows<Build> {
+  """
+    select image.id, parent_id as parent, newest.id as newest_build,
       array(select source_id from {access.dependencies()} where dependency.image_id = image.id)
         as built_from
-    from {access.images()}
+    from {access.images()} cross join lateral (select other.id from {access.images()} other
+      where other.owner_id = image.owner_id and other.name = image.name
+      order by other.id desc limit 1) newest
+    """
+}
+
+// The plan asks whether a name's newest build is exposed, and then whether the earlier builds of
+// that name that it's made from are. That depends on their ancestors' files, and on no others'.
+// `offset 0` has each source looked up by its id, so that no round reads the whole table.
+fn needed_builds(edit tx: Tx, newest: [Int]) -> List<Build> {
+  tx.all<Build>("""
+    with recursive needed as (
+      select * from {all_builds()} build where id = any({newest})
+      union
+      select source.* from needed cross join unnest(needed.built_from) direct (id)
+        cross join lateral (select * from {all_builds()} build where build.id = direct.id offset 0) source
+      where source.id = needed.parent or source.newest_build = needed.newest_build)
+    select * from needed
     """)
-  newest = tx.all<Image>("select * from {images.newest()} shown")
-  retired = tx.all<Int>("select image_id from {access.retirements()}")
-  Facts { histories, builds, newest, retired }
 }
 
 // A flag that's asked for counts even if it's withdrawn.
@@ -86,8 +119,8 @@ fn counted_flags(edit tx: Tx, only_flag: Int?) -> List<Int> {
 }
 
 fn plan_from(facts: Facts, owner: Text?) -> Plan {
-  builds = Map.of(facts.builds, build => (build.id, copy build))
-  exposed = exposures.find(builds, facts.histories)
+  builds = Map.of(facts.needed + facts.mentioned, build => (build.id, copy build))
+  exposed = exposures.find(facts.needed, builds, facts.histories)
   newest = Map.of(facts.newest, image => (image.id.value, copy image))
   world = World { builds, exposed: Set.of(exposed.keys()) }
   steps = plans.plan(world, Set.of(facts.retired)).filter_map(step => {

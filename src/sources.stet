@@ -5,7 +5,8 @@ import ./exposures { Build }
 // `use` is the newest build of the name that `was` is a build of.
 pub data Source { was: Int, use: Int }
 
-// `builds` has every image, and `exposed` has the ids of those in which a flag is visible.
+// `builds` has each name's newest build, the name's earlier builds that it's made from, and all
+// that those are directly built from. `exposed` says in which of the first two a flag is visible.
 pub data World { builds: Map<Int, Build>, exposed: Set<Int> }
 
 pub fn World.is_built_in_order(self) -> Bool {
