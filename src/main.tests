@@ -656,7 +656,7 @@ test "an app on an older base comes after that base's newest build, whoever is s
 
     expect web.get("/rebuild-plan?owner=web").json_at("steps")
       == "[{web.get("/rebuild-plan").json_at("steps.2")}]"
-    expect web.get("/rebuild-plan?owner=nobody").body == `{"steps":[]}`
+    expect web.get("/rebuild-plan?owner=nobody").status() == 404
   })
 }
 
@@ -719,6 +719,53 @@ test "a cycle comes after all that any of its steps waits for" {
     expect planned("image.id") == "1 3 4 5" and planned("wave") == "1 2 2 3"
     expect planned("cycle") == "[] [3,4] [3,4] []" and planned("after") == "[] [4] [1,3] [3,4]"
     expect planned_sources() == "[] [2→4] [1→1,3→3] [2→4,3→3,4→4]"
+  })
+}
+
+// ## Owners
+
+// Each route that takes an `owner`, its list, and where an item has its image's id.
+const owner_routes: List<(Text, Text, Text)> = [
+  ("/rebuild-plan", "steps", "image.id"),
+  ("/images", "items", "id"),
+  ("/flags/1/images", "items", "image.id"),
+]
+
+test "an owner that's no account's name gets 404, and one that has nothing gets 200" {
+  with_os_and_web((os, web) => {
+    add_build(1, web, "app", changes: [bad()])
+    for (path, list, id) in owner_routes {
+      for unknown in ["Web", "nobody"] {
+        reply = os.get("{path}?owner={unknown}")
+        expect reply.status() == 404 and reply.text_at("field") == "owner"
+        expect anonymous().get("{path}?owner={unknown}").status() == 401
+      }
+
+      expect os.get("{path}?owner=os").body == "\{\"{list}\":[]}"
+      for owner in ["web", ""] {
+        expect column(os.get("{path}?owner={owner}"), id, list) == ["1"]
+      }
+    }
+  })
+}
+
+test "an unknown owner doesn't hide any other refusal" {
+  with_os_and_web((os, _) => {
+    refused: List<(Text, Int)> = [
+      ("/rebuild-plan?flag=x", 400),
+      ("/rebuild-plan?flag=9", 404),
+      ("/images?after=x", 400),
+      ("/images?limit=x", 400),
+      ("/images?name=%00", 400),
+      ("/flags/1/images?after=x", 400),
+      ("/flags/1/images?status=x", 400),
+      ("/flags/9/images?status=visible", 404),
+    ]
+
+    for (path, status) in refused {
+      reply = os.get("{path}&owner=nobody")
+      expect reply.status() == status and reply.body == os.get(path).body
+    }
   })
 }
 
