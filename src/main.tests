@@ -749,6 +749,36 @@ test "an owner that's no account's name gets 404, and one that has nothing gets 
   })
 }
 
+// There are few pieces, so that names are often equal, or differ only by case, space or a wildcard.
+fn some_account_name(edit rng: random.Rng) -> Text {
+  pieces = ["a", "A", "é", " ", "%", "_"]
+  List.filled_by(1 + rng.below(2), _ => pieces[rng.below(pieces.size)]).join("")
+}
+
+test "an answer is only ever for an owner that exists, and any that does gets one" (seed: u64) {
+  set_time_limit(2m)
+  with_os_and_web((os, _) => {
+    var rng = random.new(seed), names = Set.of<Text>(["admin", "os", "web"])
+    for _ in 0..12 {
+      name = some_account_name(edit rng)
+      if rng.below(2) == 0 and not names.has(name) {
+        _ = add_account(name, ["team", "maintainer"][rng.below(2)])
+        names.add(name)
+      }
+
+      for (path, _, _) in owner_routes {
+        reply = os.get("{path}?owner={name.percent_encode()}")
+        expect reply.status() == if names.has(name) { 200 } else { 404 }
+        if not names.has(name) { expect reply.text_at("field") == "owner" }
+      }
+    }
+
+    // Postgres takes no text with a zero byte, for which the lists have always given 400.
+    expect owner_routes.map(((path, _, _)) => os.get("{path}?owner=os%00").status())
+      == [404, 400, 400]
+  })
+}
+
 test "an unknown owner doesn't hide any other refusal" {
   with_os_and_web((os, _) => {
     refused: List<(Text, Int)> = [
