@@ -32,6 +32,7 @@
 14. Retiring a name never changes an image or its clearance.
 15. The rebuild order and the plan follow these rules however old the builds that they rest on, and a
     year of daily builds doesn't stop either from answering.
+16. I'm never told that an owner has nothing to do when there's no such owner.
 
 ## Other rules
 
@@ -76,7 +77,9 @@
   first after all that any of them waits for outside it. None is ready, so rule 5 allows that.
 - Every flag in force counts in the plan. With `flag`, only that one does, even if it's withdrawn.
   An empty `flag` gets 400, and a whole number that's no flag's id gets 404, whatever its sign or size.
-- `owner` only picks steps out of the whole plan. An empty one filters nothing, as on other routes.
+- `owner` only picks steps out of the whole plan.
+- On every route, an empty `owner` filters nothing. An unknown one only gets its 404 if the request
+  isn't refused for anything else.
 - A name is retired through its newest build, and stays so until it's built again. The refusals are
   404, then 403 for anyone but the owner, then 409 and `not_newest`. Retiring it again gets 200.
 - A retired name has no step, whichever flags count. Nobody waits for it, or through it for what it's

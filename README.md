@@ -99,7 +99,8 @@ All but /healthz need a bearer token. ADMIN_TOKEN is the first maintainer's.
 | `GET /rebuild-plan?flag=&owner=` | The names to rebuild, for all flags, and the builds that each should move to |
 
 Lists take a `limit`, and `after` for the last page's `next`. The rebuild order and the plan come
-whole. A retry that repeats an `idempotency-key` header doesn't add a second image or flag.
+whole. An `owner` that isn't exactly an account's name gets 404, with `owner` as its `field`. A retry
+that repeats an `idempotency-key` header doesn't add a second image or flag.
 
 A file's `origin` is the layer that introduced it and its path there, and `placed_by` is the layer
 that put it where it is. It's **visible** if it's in the final contents, **replaced** if another

@@ -20,6 +20,18 @@ fn list_accounts(_: SignedIn<Text>, paging: owned.Wanted<100>) -> Page<Account> 
   db.page<Account>(access.accounts(), "id", paging.page())
 }
 
+// Fails with 404 if a request's `owner` is no account's name, so that a slip doesn't look like an
+// empty answer. Call it after the request's other checks, since their refusals come first.
+pub fn check_owner(edit tx: Tx, owner: Text?) {
+  name = owner else return
+
+  // Postgres refuses text that has a zero byte, so no name has one.
+  if name.contains("\0")
+      or tx.one<Int>("select id from {access.accounts()} where name = {name}") is none {
+    fail error.with_field(error.not_found("isn't an account's name"), "owner")
+  }
+}
+
 type Name = Text where 1 <= it.char_count() <= 100
 
 data NewAccount is Json { name: Name, role: Role }

@@ -8,12 +8,13 @@ import server/owned
 import server/row_ids { Id }
 import server/verbs { Verbs }
 import ./access { Images }
+import ./accounts
 import ./contents { Fate }
 import ./paths { FilePath }
 import ./traces { ShownFile }
 
 pub fn add_routes(edit router: http.Router<Text>) {
-  router.read("GET /images", list_images)
+  router.query("GET /images", list_images)
   router.query("GET /images/:id", show_image)
   router.read("GET /images/:id/layers/:number", show_layer)
   router.query("GET /images/:id/files", list_files)
@@ -47,11 +48,18 @@ pub fn get(edit tx: Tx, id: Int) -> Image { error.found(tx.find<Image>(all(), id
 
 data Filter is http.Query { owner: Text? = none, name: Text? = none }
 
-fn list_images(_: SignedIn<Text>, filter: Filter, paging: owned.Wanted<100>) -> Page<Image> {
+fn list_images(
+  _: SignedIn<Text>,
+  edit tx: Tx,
+  filter: Filter,
+  paging: owned.Wanted<100>,
+) -> Page<Image> {
   var rows = all()
   if filter.owner is some(owner) { rows = rows.where("owner = {owner}") }
   if filter.name is some(name) { rows = rows.where("name = {name}") }
-  db.page<Image>(rows, "id", paging.page())
+  found = tx.page<Image>(rows, "id", paging.page())
+  accounts.check_owner(edit tx, filter.owner)
+  found
 }
 
 fn show_image(_: SignedIn<Text>, edit tx: Tx, id: Int) -> Image { get(edit tx, id) }

@@ -7,6 +7,7 @@ import server/db { Tx }
 import server/http { SignedIn }
 import server/verbs { Verbs }
 import ./access
+import ./accounts
 import ./exposures { Build, History }
 import ./flags
 import ./images { Image }
@@ -41,7 +42,12 @@ data Filter is http.Query { flag: Text?? = none, owner: Text? = none }
 fn show_plan(_: SignedIn<Text>, request: http.Request, filter: Filter) -> http.Response {
   only_flag = filter.flag.map(text => flag_id(text else ""))
   var nothing = ()
-  facts = db.long_snapshot(edit nothing, (tx, _) => read_facts(edit tx, only_flag))
+  facts = db.long_snapshot(edit nothing, (tx, _) => {
+    counted = counted_flags(edit tx, only_flag)
+    accounts.check_owner(edit tx, filter.owner)
+    read_facts(edit tx, counted)
+  })
+
   http.json(200, request.compute(() => json.encode(plan_from(facts, filter.owner))))
 }
 
@@ -67,11 +73,10 @@ data Facts {
   retired: List<Int>,
 }
 
-fn read_facts(edit tx: Tx, only_flag: Int?) -> Facts {
+fn read_facts(edit tx: Tx, counted: [Int]) -> Facts {
   // Postgres expects far too much of a recursive statement, and would spend a second compiling it.
   _ = tx.one<Text>("select set_config('jit', 'off', true)")
 
-  counted = counted_flags(edit tx, only_flag)
   newest = tx.all<Image>("select * from {images.newest()} shown")
   needed = needed_builds(edit tx, newest.map(image => image.id.value))
   ids = Set.of(needed.map(build => build.id))

@@ -7,6 +7,7 @@ import server/http { SignedIn }
 import server/owned
 import server/verbs { Verbs }
 import ./access
+import ./accounts
 import ./clearance { Clearance, FlagTerms, Sighting }
 import ./contents { Fate }
 import ./flags
@@ -68,6 +69,8 @@ fn list_findings(
   if filter.owner is some(owner) { rows = rows.where("owner = {owner}") }
 
   found = tx.page<FindingRow>(rows, "id", paging.page())
+  accounts.check_owner(edit tx, filter.owner)
+
   var items = List<Finding>()
   for FindingRow { image, status, counts } in found.items {
     worst = traces.of_editions(image.id.value, editions).where("fate = {status}")
