@@ -33,6 +33,7 @@
 15. The rebuild order and the plan follow these rules however old the builds that they rest on, and a
     year of daily builds doesn't stop either from answering.
 16. I'm never told that an owner has nothing to do when there's no such owner.
+17. A submission is refused as too large only if it passes one of the limits below.
 
 ## Other rules
 

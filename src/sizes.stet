@@ -2,6 +2,7 @@
 // a request's body isn't enough.
 import ./changes { Change, Sources }
 import ./contents { Contents }
+import ./paths
 
 pub const max_files = 200_000
 pub const max_path_megabytes = 64
@@ -18,14 +19,13 @@ pub fn Footprint.add_file(edit self, path_bytes: Int) {
   @path_bytes += path_bytes
 }
 
-// Counts what a change would write, before any of it is built. A copy counts its source's path too,
-// since that's held in memory as well.
+// Counts what a change would write, before any of it is built.
 pub fn Footprint.add_change(edit self, change: Change, sources: Sources) {
   match change {
     :put(put) => @add_file(2 * put.path.size)
     :hide(_) => {}
     :copy_from(copied) => for path, file in copied.files(sources) {
-      @add_file(path.size + copied.to.size + file.origin.path.size)
+      @add_file(paths.moved(path, copied.from, copied.to).size + file.origin.path.size)
     }
   }
 }

@@ -15,7 +15,7 @@ test "a copy counts each file, each time" {
   var sources: Sources = Map(), footprint = Footprint {}
   sources[copied.source()] = Map.of_pairs([("/a/b", file), ("/a/c", file)])
   for _ in 0..2 { footprint.add_change(:copy_from(copied), sources) }
-  expect footprint == Footprint { files: 4, path_bytes: 4 * (4 + 3 + 7) }
+  expect footprint == Footprint { files: 4, path_bytes: 4 * (5 + 7) }
 }
 
 test "an image counts its buried and replaced files, and their origins' paths" {
