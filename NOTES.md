@@ -86,8 +86,9 @@
 - A retired name has no step, whichever flags count. Nobody waits for it, or through it for what it's
   built from, but it's still listed as a source.
 - Every account can read, build on and copy from every image.
-- Images are never deleted. An account that would pass its quota gets 403. What it has stored is an
-  estimate, and the database may take half as much again.
+- Images are never deleted. An account that would pass its quota gets 403. What it's charged is an
+  estimate, and the database may take half as much again. Long paths and names cost more for each
+  byte. Earlier charges aren't worked out again, so they may fall short of that.
 - Submissions take turns. Each copy of the service works on 8 at once, and on 2 of one account's. One
   that has waited 3 minutes gets 503, and nothing of it is saved.
 - Any maintainer can issue a token for any account but the admin's, which gets 409.

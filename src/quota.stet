@@ -15,9 +15,9 @@ pub fn from_settings() -> Quota {
 }
 
 // Locks the account's total until the commit, so submissions can't pass the quota together.
-pub fn charge(edit tx: Tx, caller: SignedIn<Text>, build: Build) {
+pub fn charge(edit tx: Tx, caller: SignedIn<Text>, build: Build, has_key: Bool) {
   used = row.required(tx.execute_one<Int>("""
-    insert into {access.own_usage(caller)} (bytes) values ({stored_bytes(build)})
+    insert into {access.own_usage(caller)} (bytes) values ({price_of(build, has_key)})
     on conflict (account_id) do update set bytes = usage.bytes + excluded.bytes
     returning bytes
     """))
@@ -26,15 +26,31 @@ pub fn charge(edit tx: Tx, caller: SignedIn<Text>, build: Build) {
   }
 }
 
-// Roughly what a row and its index entries take, apart from its paths or its JSON.
-const row_bytes = 300
+// ## What an image is charged
 
-fn stored_bytes(build: Build) -> Int {
-  var bytes = row_bytes * (1 + build.depth + build.built_from.size)
+// Pages are seldom as empty as `most_bytes` allows for, so this is nearer to what's really stored.
+// The database then grows by at most half as much again.
+fn price_of(build: Build, has_key: Bool) -> Int { most_bytes(build, has_key) * 2 / 3 }
+
+// What a row and its index entries may take, apart from its paths, its name or its JSON. A file's
+// row has a digest, which two indexes repeat.
+const row_bytes = 450
+const file_row_bytes = 500
+
+// An idempotency key is kept for a day, with the reply, which repeats the name.
+const key_bytes = 1200
+
+fn most_bytes(build: Build, has_key: Bool) -> Int {
+  var bytes = row_bytes * (1 + build.depth + build.built_from.size) + indexed_bytes(build.name)
+  if has_key { bytes += key_bytes + build.name.size }
   for layer in build.submitted { bytes += row_bytes + layer.size }
   for place, difference in build.differences {
-    bytes += row_bytes + place.path.size + difference.trace.file.origin.path.size
+    bytes += file_row_bytes + indexed_bytes(place.path) + difference.trace.file.origin.path.size
   }
 
   bytes
 }
+
+// Such a text is in its row, and in a page of an index that may be only half full. Few long keys
+// fit in a page, so those waste more of it, and fill the index's upper levels too.
+fn indexed_bytes(text: Str) -> Int { 3 * text.size + 2 * max(text.size - 60, 0) }

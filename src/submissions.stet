@@ -30,13 +30,14 @@ pub fn add_routes(edit router: http.Router<Text>) {
 // This takes its own steps, since no verb lets one turn cover both the work and the transaction.
 fn submit(call: http.Call<SignedIn<Text>>) -> http.Response {
   key = repeats.key_sent(call)
+  has_key = key is not none
   turns.in_turn(() => {
     build = builds.prepare(call.inputs<Inputs>().new)
     verbs.change_once<http.Router<Text>, SignedIn<Text>, Inputs, Created<Image>, error.Error>(
       call,
       key,
       :optional,
-      (caller, tx) => save(caller, edit tx, build),
+      (caller, tx) => save(caller, edit tx, build, has_key),
     )
   })
 }
@@ -58,8 +59,8 @@ Route is FromLiteral<()> {
 }
 
 // All that the image is built from has already been saved, so its id is above theirs.
-fn save(caller: SignedIn<Text>, edit tx: Tx, build: Build) -> Created<Image> {
-  quota.charge(edit tx, caller, build)
+fn save(caller: SignedIn<Text>, edit tx: Tx, build: Build, has_key: Bool) -> Created<Image> {
+  quota.charge(edit tx, caller, build, has_key)
   id = row.required(tx.execute_one<Int>("""
     insert into {access.own_images(caller)} (owner_id, name, parent_id, layers, depth)
     values (
