@@ -2,10 +2,7 @@
 
 ## Open questions about the spec
 
-- Should a step be `ready` if a build that it's told to use is exposed, and that name is retired? The
-  ticket on retiring takes that build out of `after`, and the plan's ticket made a step ready just when
-  `after` is empty. But rule 11 forbids that here, and a rebuild on that source could bring the fault
-  back. So we've kept rule 11: the step lists the source, and isn't ready, even with an empty `after`.
+None.
 
 ## Rules that must always hold
 
@@ -23,8 +20,9 @@
 9. An account has at most one token that works. The admin's is ADMIN_TOKEN.
 10. A copy never buries a directory. A submission that would do so is refused, and the rule refuses
     no other.
-11. The rebuild plan never tells me that I'm ready while a build that it tells me to use is exposed.
-    My wave is later than that of every step I wait for, unless we're in one cycle.
+11. The rebuild plan never tells me that I'm ready while a build that it tells me to use is exposed,
+    retired or not. With `flag`, only that flag makes a build exposed. My wave is later than that of
+    every step I wait for, unless we're in one cycle.
 12. Every name that isn't retired, and whose newest build is exposed, has exactly one step in the
     whole plan, and no other has any. A name is an owner and a name together, and its newest build has
     the highest id.

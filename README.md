@@ -46,11 +46,18 @@ it's retired. Ask for your own steps, and do those that are `ready`. To go on fr
 | A step's field | What to do with it |
 |-|-|
 | `image`, `flags` | This is your newest build, and the flags that are visible in it. Submit another of that name |
-| `sources` | Wherever you built on or copied from `was`, take `use`. If you build on your own last build, start again from these, since that still has the fault |
+| `sources` | Wherever you built on or copied from `was`, take `use`. If you build on your own last build and it's exposed, start again from these |
 | `introduces_fault` | If it's true, a flagged file came from a build of this name, so new sources won't be enough. Replace or remove it. `/flags/:id/images/:image/files` says where it is |
 | `ready`, `after` | Start if you're ready. Otherwise wait until the images in `after` have been rebuilt, and ask again, since `use` will have changed. If you aren't ready and `after` is empty, a `use` is retired and exposed (see below) |
 | `cycle` | These steps wait for each other, so none is ready. Agree with their owners on who breaks it, by submitting a build that isn't exposed |
 | `wave` | The round that your step comes in. Steps are sorted by it, and then by image id |
+
+A step doesn't list your own earlier build that isn't exposed, nor what that was made from. If it's
+your base, go on from it.
+
+**Give each version that's in use its own name,** such as `python-3.8`. A name has one newest build, so
+a clean 3.12 would take an exposed 3.8 out of the plan and the rebuild order. The newest is the last
+to be saved, so of two builds that are sent together, either may become the newest.
 
 Your step goes away once your newest build isn't exposed. `owner` only picks your steps out of the
 whole plan, so `after` may name other teams' images.
@@ -84,7 +91,7 @@ All but /healthz need a bearer token. ADMIN_TOKEN is the first maintainer's.
 | Route | What it does |
 |-|-|
 | `POST /accounts` | A maintainer adds an account, with a `name`, and `team` or `maintainer` as its `role` |
-| `POST /accounts/:id/token` | A maintainer issues its token, which ends the last one. For the admin's, change ADMIN_TOKEN |
+| `POST /accounts/:id/token` | A maintainer issues its token, which ends the last one. A submission that was sent before then may still be saved. For the admin's, change ADMIN_TOKEN |
 | `POST /images` | Submits an image, which the caller then owns |
 | `POST /images/:id/retire` | Its owner retires the name whose newest build this is. It takes no body, and can be repeated |
 | `POST /flags`, `POST /flags/:id/withdraw` | A maintainer raises or withdraws a flag |
@@ -102,6 +109,9 @@ Lists take a `limit`, and `after` for the last page's `next`. The rebuild order 
 whole. An `owner` that isn't exactly an account's name gets 404, with `owner` as its `field`. A retry
 that repeats an `idempotency-key` header doesn't add a second image or flag.
 
+Paging can miss an image that's being saved, since it may get a lower id than one that you've already
+been sent. To see it, start again from the first page.
+
 A file's `origin` is the layer that introduced it and its path there, and `placed_by` is the layer
 that put it where it is. It's **visible** if it's in the final contents, **replaced** if another
 edition is at its path, and **buried** if no file is. An image's `status` is the worst of its flagged
@@ -113,6 +123,11 @@ clearance is only as true as what the teams submitted.
 To copy one file, give its full path as `to`. Unlike Docker's `COPY`, a copy that would put a file
 where a directory is gets 422, with the code `onto_directory`. If you mean to replace the directory,
 hide it too.
+
+**Give full, real paths, or an image can be cleared wrongly.** The service doesn't know of empty
+directories, and doesn't follow links. A file that's copied to an empty /tmp is taken to be /tmp
+itself, and is called buried once anything is written beneath that. A copy through a link takes just
+the link, and none of the flagged files that it leads to.
 
 **An image that was saved before that rule may have such a copy.** It keeps its answers, so the
 directory's files are called buried, and it may be cleared while the real image exposes a fault. So
