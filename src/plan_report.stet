@@ -2,7 +2,7 @@
 // retired.
 import error
 import json { Json }
-import sql
+import sql { Row }
 import server/db { Tx }
 import server/http { SignedIn }
 import server/verbs { Verbs }
@@ -63,7 +63,7 @@ fn flag_id(text: Str) -> Int {
 }
 
 // `needed` has the builds whose files can matter, and `histories` has just their rows. `mentioned`
-// has the other builds that they're made from, or that their files came from, since the plan needs
+// adds the builds that they're made from, or that their files came from, since the plan needs
 // those builds' names. `newest` has the newest build of each name. `retired` can have older builds.
 data Facts {
   needed: List<Build>,
@@ -78,43 +78,52 @@ fn read_facts(edit tx: Tx, counted: [Int]) -> Facts {
   _ = tx.one<Text>("select set_config('jit', 'off', true)")
 
   newest = tx.all<Image>("select * from {images.newest()} shown")
-  needed = needed_builds(edit tx, newest.map(image => image.id.value))
+  newest_ids = newest.map(image => image.id.value)
+  needed = read_builds(edit tx, needed_builds(newest_ids))
   ids = Set.of(needed.map(build => build.id))
   histories = tx.all<History>("select * from {traces.histories(counted, ids)}")
 
   var others = Set.of(needed.flat_map(build => copy build.built_from))
   for history in histories { others.extend(history.origins.filter_map(origin => origin)) }
-  mentioned = tx.all<Build>(
-    "select * from {all_builds()} build where id = any({others.difference(ids).keys()})"
-  )
+  mentioned_ids = newest_ids + others.difference(ids).keys()
+  mentioned = read_builds(edit tx, all_builds().where("id = any({mentioned_ids})"))
+
   retired = tx.all<Int>("select image_id from {access.retirements()}")
   Facts { needed, histories, mentioned, newest, retired }
 }
 
-fn all_builds() -> sql.Rows<Build> {
+data BuildRow is Row { id: Int, owner_id: Int, name: Text, parent: Int?, built_from: List<Int> }
+
+fn all_builds() -> sql.Rows<BuildRow> {
   """
-    select image.id, parent_id as parent, newest.id as newest_build,
+    select id, owner_id, name, parent_id as parent,
       array(select source_id from {access.dependencies()} where dependency.image_id = image.id)
         as built_from
-    from {access.images()} cross join lateral (select other.id from {access.images()} other
-      where other.owner_id = image.owner_id and other.name = image.name
-      order by other.id desc limit 1) newest
+    from {access.images()}
     """
+}
+
+// `rows` has to include each name's newest build.
+fn read_builds(edit tx: Tx, rows: sql.Rows<BuildRow>) -> List<Build> {
+  tx.all<Build>("""
+    select id, parent, built_from, max(id) over (partition by owner_id, name) as newest_build
+    from {rows} build
+    """)
 }
 
 // The plan asks whether a name's newest build is exposed, and then whether the earlier builds of
 // that name that it's made from are. That depends on their ancestors' files, and on no others'.
 // `offset 0` has each source looked up by its id, so that no round reads the whole table.
-fn needed_builds(edit tx: Tx, newest: [Int]) -> List<Build> {
-  tx.all<Build>("""
+fn needed_builds(newest: [Int]) -> sql.Rows<BuildRow> {
+  """
     with recursive needed as (
       select * from {all_builds()} build where id = any({newest})
       union
       select source.* from needed cross join unnest(needed.built_from) direct (id)
         cross join lateral (select * from {all_builds()} build where build.id = direct.id offset 0) source
-      where source.id = needed.parent or source.newest_build = needed.newest_build)
+      where source.id = needed.parent or (source.owner_id, source.name) = (needed.owner_id, needed.name))
     select * from needed
-    """)
+    """
 }
 
 // A flag that's asked for counts even if it's withdrawn.
