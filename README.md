@@ -133,6 +133,22 @@ the link, and none of the flagged files that it leads to.
 directory's files are called buried, and it may be cleared while the real image exposes a fault. So
 may images that are built on it or copy from it. Submitting its layers again shows whether it has one.
 
+## How large the reports can get
+
+A request for the rebuild order or the plan may take 10 minutes and 2 GiB. Each copy of the service
+reads for four of them at a time, and the rest wait, within those 10 minutes. These times are for
+1,000 names that are built daily, on four cores that Postgres shares.
+
+- **The rebuild order** has a step for every exposed build of a name that isn't fixed yet. A year's
+  365,000 steps take 8 s, or 30 s for eight callers at once. Two million take a minute, and **it gets
+  507 somewhere between two and three million steps,** until some of those names are fixed.
+- **The plan** reads each name's newest build, the earlier builds of that name that it's made from,
+  and their ancestors. Other old builds add little, so eight teams at once wait about a second after
+  a year. If every name is built on its own last build, or copies from it, they all count. A year of
+  those takes 8 s with one flagged file in each, and two minutes with 50, or over four for eight
+  callers. At that rate, **it gets 504 at about 40 million flagged files in those builds for eight
+  callers, or 90 million for one.** Building a name afresh from its sources takes its old builds out.
+
 ## What's proved
 
 Each of these is about one calculation, and holds for any input unless that calculation panics. The
@@ -185,24 +201,29 @@ build, and which were retired. Finding those out is only tested.
   images, choosing a report's status and files, and finding an image's newest build and whether it
   `introduces_fault`. The whole server is compared with a plain model, on two teams' random images
   and three flags, one of which is withdrawn.
-- The rest of the plan: finding which images are exposed, a step's `flags` and `introduces_fault`,
-  the two options, that its lists are in order with no repeats, and that it shows one moment. It's
-  compared with the plain model, and its cycles and waves are tried on every way that four steps can
-  wait for each other.
+- The rest of the plan: choosing which builds to read, finding which of those are exposed, a step's
+  `flags` and `introduces_fault`, the two options, that its lists are in order with no repeats, and
+  that it shows one moment. It's compared with the plain model, and its cycles and waves are tried on
+  every way that four steps can wait for each other.
 - Retiring a name: that only its owner can, the order of the refusals, what `/retired` lists, and that
   no image, clearance or report changes. These are compared with the plain model. It's also tried
   during a crash, and at the same time as a new build.
 - That an image is saved whole or not at all, despite crashes and lost replies, and that callers at
   the same time never see part of one. The gate tries a sample of the faults and orders.
+- That an unknown `owner` gets 404, on drawn names that nearly match an account's.
 - Who may do what, that no route adds rows to a saved image, and that generated requests get no 500.
 - The limits. test/ runs the built program on the largest images, and on about 3,000 images in a
   lineage 500 layers deep.
 - That the plan is quick for 2,000 names of ten builds each and 50 flags, in one chain or one cycle.
-  On four cores it takes about half a second, or 6 s if every build has 50 flagged files at paths of
-  its own. It reads every build, so it slows as they add up. The gate doesn't run the two larger
-  scripts in slow/. To run one, give it the PROGRAM, PORT, URL and DATABASE_URL that test/'s get.
+  On four cores it takes about half a second, or 2 s if every build has 50 flagged files at paths of
+  its own.
+- That the plan only reads the files of builds that can change it, and that both reports are right for
+  eight callers at once after a year of daily builds of 1,000 names. The gate doesn't run the larger
+  scripts, in slow/. To run one, give it the PROGRAM, PORT, URL and DATABASE_URL that test/'s get.
+- That a change is counted toward the limits as just what it writes, and that the database grows by
+  at most half as much again as a team is charged. That's measured on Postgres 15.
 - That large images don't slow down work on small ones, and that a crowd of submissions leaves room
-  for other callers. Those scripts need `psql`.
+  for other callers. Those scripts need `psql`, as do several others.
 
 ## What's checked at run time
 
