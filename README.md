@@ -131,7 +131,8 @@ the link, and none of the flagged files that it leads to.
 
 **An image that was saved before that rule may have such a copy.** It keeps its answers, so the
 directory's files are called buried, and it may be cleared while the real image exposes a fault. So
-may images that are built on it or copy from it. Submitting its layers again shows whether it has one.
+may images that are built on it or copy from it. Submitting its layers again shows whether it has one,
+since they're then refused, even with the same `idempotency-key`.
 
 ## How large the reports can get
 
