@@ -90,6 +90,21 @@ test "an image belongs to the team that submitted it, and every account can read
   })
 }
 
+test "a name has up to 255 characters, and a layer reads back with its note, if it has one" {
+  with_server(() => {
+    noted = `{"note":"RUN echo \"é\"","changes":[]}`
+    [longest, too_long] = [255, 256].map(length => {
+      name = "é".repeat(length)
+      admin().post("/images", "\{\"name\":\"{name}\",\"layers\":[{noted},\{\"changes\":[]}]}")
+    }) else panic("there are two")
+
+    expect longest.status() == 201 and longest.text_at("name") == "é".repeat(255)
+    expect admin().get("/images/1/layers/1").body == noted
+    expect admin().get("/images/1/layers/2").body == `{"changes":[]}`
+    expect too_long.status() == 400 and too_long.text_at("field") == "name"
+  })
+}
+
 test "a submission that's refused says where, and saves nothing" {
   with_server(() => {
     os = add_team("os")
@@ -336,6 +351,19 @@ test "a copy onto a directory doesn't hide any other refusal" {
   })
 }
 
+// README.md warns of this.
+test "a file that's copied to an empty directory is called buried by a write beneath it" {
+  with_os_and_web((os, web) => {
+    add_build(1, os, "base", changes: [bad()])
+    add_build(2, web, "app", changes: [copy_from(1, "/ssl", "/tmp")])
+    expect web.get("/images/2/clearance").json_at("cleared") == "false"
+
+    add_build(3, web, "app", on: 2, changes: [put("/tmp/log", "log")])
+    expect web.get("/images/3/clearance").body
+      == `{"cleared":true,"flags":[{"flag":1,"status":"buried"}]}`
+  })
+}
+
 // ## Flags
 
 test "only maintainers raise and withdraw flags" {
@@ -475,6 +503,34 @@ test "owners rebuild after the images that theirs are built from, until none is 
   })
 }
 
+test "a name's old builds leave the order when it's fixed, and return if it's exposed again" {
+  with_os_and_web((os, web) => {
+    add_build(1, os, "base", changes: [bad()])
+    add_build(2, web, "app", on: 1)
+    add_build(3, os, "base")
+    expect ordered("image.id") == "2" and ordered("wave") == "1"
+
+    add_build(4, os, "base", changes: [bad()])
+    expect ordered("image.id") == "1 4 2" and ordered("wave") == "1 1 2"
+    expect ordered("after") == "[] [] [1]"
+    expect planned("image.id") == "4 2" and planned("wave") == "1 2"
+    expect planned("after") == "[] [4]" and planned_sources() == "[] [1→4]"
+  })
+}
+
+test "a fault that comes back by way of another name is the name's own, but not the build's" {
+  with_os_and_web((os, web) => {
+    add_build(1, web, "app", changes: [bad()])
+    add_build(2, os, "tool", changes: [copy_from(1, "/ssl", "/ssl")])
+    add_build(3, os, "tool")
+    add_build(4, web, "app", changes: [copy_from(2, "/ssl", "/tls")])
+    expect planned("image.id") == "4" and planned_sources() == "[2→3]"
+    expect planned("ready") == "true" and planned("introduces_fault") == "true"
+    expect ordered("image.id") == "1 4" and ordered("wave") == "1 1"
+    expect ordered("introduces_fault") == "true false"
+  })
+}
+
 // ## The rebuild plan
 
 // Flag 1 has the edition "bad".
@@ -492,11 +548,17 @@ fn add_build(id: Int, team: TestClient, name: Str, on: Int? = none, changes: [Te
   expect add_image(team, name, on, [copy changes]) == id
 }
 
-// The value of `field` in each step of the plan, as JSON.
-fn planned(field: Str, query: Str = "") -> Text {
-  plan = admin().get("/rebuild-plan{query}")
-  List.filled_by(plan.int_at("steps.size"), at => plan.json_at("steps.{at}.{field}")).join(" ")
+// The value of `field` in each of a reply's steps, as JSON.
+fn in_steps(reply: Reply, field: Str) -> Text {
+  List.filled_by(reply.int_at("steps.size"), at => reply.json_at("steps.{at}.{field}")).join(" ")
 }
+
+fn planned(field: Str, query: Str = "") -> Text {
+  in_steps(admin().get("/rebuild-plan{query}"), field)
+}
+
+// The same, for flag 1's rebuild order.
+fn ordered(field: Str) -> Text { in_steps(admin().get("/flags/1/rebuild-order"), field) }
 
 // Each step's sources, as in "[1→3,2→2]".
 fn planned_sources(query: Str = "") -> Text {
@@ -616,6 +678,17 @@ test "a name's earlier builds pass their sources on, but only while they're expo
     add_build(5, web, "app", on: 4, changes: [bad()])
     expect planned("image.id") == "1 5" and planned_sources() == "[] []"
     expect planned("ready") == "true true" and planned("wave") == "1 1"
+  })
+}
+
+test "a step doesn't list what its own clean base was made from" {
+  with_os_and_web((os, web) => {
+    add_build(1, os, "base")
+    add_build(2, web, "app", on: 1)
+    add_build(3, os, "tool", changes: [bad()])
+    add_build(4, web, "app", on: 2, changes: [copy_from(3, "/ssl", "/ssl")])
+    expect planned("image.id") == "3 4" and planned("wave") == "1 2"
+    expect planned_sources() == "[] [3→3]"
   })
 }
 
@@ -942,6 +1015,22 @@ test "a name is retired until it's built again, and only through its newest buil
     expect late.status() == 409 and late.text_at("code") == "not_newest"
     expect retire(os, 2).text_at("code") == "not_newest" and retire(web, 2).status() == 403
     expect retired() == ""
+  })
+}
+
+test "a repeated key gets the first reply, and doesn't retire a later build or another name" {
+  with_os_and_web((_, web) => {
+    add_build(1, web, "app", changes: [bad()])
+    add_build(2, web, "job", changes: [bad()])
+    keyed = web.with_header("idempotency-key", "k")
+    first = retire(keyed, 1)
+    expect first.status() == 200
+
+    add_build(3, web, "app", changes: [bad()])
+    (again, other) = (retire(keyed, 1), retire(keyed, 2))
+    expect again.status() == 200 and again.body == first.body
+    expect other.status() == 409 and other.text_at("code") == "key_reused"
+    expect retired() == "" and planned("image.id") == "2 3"
   })
 }
 
