@@ -1,6 +1,5 @@
 // These tests run the real server beside an empty database, on a simulated network and clock.
 import json
-import keys { FakeKeys }
 import random
 import sql
 import tasks
@@ -10,63 +9,30 @@ import server/request_search
 import server/scenarios { Reply, TestClient, anonymous, kill, start, wait }
 import server/test_db
 import ./client {
-  add_account, add_flag, add_image, add_team, admin, admin_token, column, copy_from, digest, hide,
-  put, raise_flag, submit, with_token,
+  add_account, add_flag, add_image, add_team, admin, column, copy_from, digest, hide, put,
+  raise_flag, submit, with_token, add_build, bad, ordered, planned, planned_sources, retire,
+  retired,
 }
 import ./model { Build, Edit, Entry, Flag, Names }
 
-with scenarios
+with main
 
-// The test database accepts any client, so its password is empty.
-with Keys, KeyChecks =
-  FakeKeys.with_keys([("DATABASE_URL", "".bytes), ("ADMIN_TOKEN", admin_token.bytes)])
-
-fn with_server(scene: fn()) { test_db.run(main, database.Migrations.steps, scene) }
-
-// ## Accounts
-
-test "only maintainers hand out tokens, and a new token ends the last one" {
-  with_server(() => {
-    web = add_team("web")
-    expect web.get("/accounts").text_at("items.1.name") == "web"
-    expect anonymous().get("/accounts").status() == 401
-    expect web.post("/accounts", `{"name":"mine","role":"maintainer"}`).status() == 403
-    expect admin().post("/accounts", `{"name":"web","role":"team"}`).status() == 409
-    expect web.post("/accounts/2/token", "").status() == 403
-    expect admin().post("/accounts/2/token", "").status() == 201
-    expect web.get("/accounts").status() == 401
-  })
+// Starts the server on a database that has had the first `migrations`, and then `inserts`.
+pub fn with_server(
+  settings: [Str] = [],
+  migrations: Int = database.Migrations.steps.size,
+  inserts: [Sql] = [],
+  scene: fn(),
+) {
+  steps = database.Migrations.steps[..migrations]
+  test_db.run(main, steps, settings: settings, inserts: inserts, scene)
 }
 
-test "no token is issued for the admin, since that couldn't end ADMIN_TOKEN" {
+// Starts with those two teams, and with flag 1 on the edition "bad".
+pub fn with_os_and_web(scene: fn(TestClient, TestClient)) {
   with_server(() => {
-    expect admin().post("/accounts/1/token", "").status() == 409
-    expect admin().get("/accounts").status() == 200
-  })
-}
-
-test "each account has just one token that works, whichever are issued" (seed: u64) {
-  with_server(() => {
-    // Each account's tokens, from the oldest.
-    var tokens: List<List<TestClient>> = [
-      [admin()],
-      [add_team("web")],
-      [add_account("runtime", "maintainer")],
-    ]
-    var rng = random.new(seed)
-    for _ in 0..6 {
-      at = rng.below(tokens.size)
-      maintainer = tokens[[0, 2][rng.below(2)]].last() else panic("each has a token")
-      reply = maintainer.post("/accounts/{at + 1}/token", "")
-      if reply.status() == 201 {
-        tokens[at].push(with_token("account {at + 1}", reply.text_at("token")))
-      }
-
-      for issued in tokens {
-        expect issued.map(each => each.get("/accounts").status())
-          == List.filled(issued.size - 1, 401) + [200]
-      }
-    }
+    expect add_flag(["bad"]) == 1
+    scene(add_team("os"), add_team("web"))
   })
 }
 
@@ -533,45 +499,6 @@ test "a fault that comes back by way of another name is the name's own, but not 
 
 // ## The rebuild plan
 
-// Flag 1 has the edition "bad".
-fn with_os_and_web(scene: fn(TestClient, TestClient)) {
-  with_server(() => {
-    expect add_flag(["bad"]) == 1
-    scene(add_team("os"), add_team("web"))
-  })
-}
-
-fn bad() -> Text { put("/ssl", "bad") }
-
-// Submits an image of one layer, which has to get this id.
-fn add_build(id: Int, team: TestClient, name: Str, on: Int? = none, changes: [Text] = []) {
-  expect add_image(team, name, on, [copy changes]) == id
-}
-
-// The value of `field` in each of a reply's steps, as JSON.
-fn in_steps(reply: Reply, field: Str) -> Text {
-  List.filled_by(reply.int_at("steps.size"), at => reply.json_at("steps.{at}.{field}")).join(" ")
-}
-
-fn planned(field: Str, query: Str = "") -> Text {
-  in_steps(admin().get("/rebuild-plan{query}"), field)
-}
-
-// The same, for flag 1's rebuild order.
-fn ordered(field: Str) -> Text { in_steps(admin().get("/flags/1/rebuild-order"), field) }
-
-// Each step's sources, as in "[1→3,2→2]".
-fn planned_sources(query: Str = "") -> Text {
-  plan = admin().get("/rebuild-plan{query}")
-  steps = List.filled_by(plan.int_at("steps.size"), at => {
-    list = "steps.{at}.sources"
-    (was, use) = (column(plan, "was", list), column(plan, "use.id", list))
-    "[{List.filled_by(was.size, each => "{was[each]}→{use[each]}").join(",")}]"
-  })
-
-  steps.join(" ")
-}
-
 test "the plan has a step for each owner and name whose newest build is exposed" {
   with_os_and_web((os, web) => {
     expect web.get("/rebuild-plan").body == `{"steps":[]}`
@@ -874,11 +801,6 @@ test "an unknown owner doesn't hide any other refusal" {
 
 // ## Retired names
 
-fn retire(caller: TestClient, id: Int) -> Reply { caller.post("/images/{id}/retire", "") }
-
-// The ids that /retired lists.
-fn retired() -> Text { column(admin().get("/retired"), "id").join(" ") }
-
 test "a retired name leaves the plan, outlasts a restart, and comes back with its next build" {
   with_os_and_web((os, web) => {
     add_build(1, os, "base", changes: [bad()])
@@ -1047,7 +969,7 @@ test "a maintainer can retire its own names, and no others" {
 
 test "a name that was saved before the upgrade can be retired" {
   earlier: List<Sql> = ["insert into image (owner_id, name, layers, depth) values (1, 'old', 1, 1)"]
-  test_db.run(main, database.Migrations.steps[..21], inserts: earlier, () => {
+  with_server(migrations: 21, inserts: earlier, () => {
     expect retired() == ""
     expect retire(admin(), 1).status() == 200 and retired() == "1"
   })
@@ -1177,7 +1099,7 @@ test "nobody sees part of an image that's being saved" {
 }
 
 test "submissions at the same time can't pass a team's quota together" {
-  test_db.run(main, database.Migrations.steps, settings: ["QUOTA_MB=1"], () => {
+  with_server(settings: ["QUOTA_MB=1"], () => {
     (os, web) = (add_team("os"), add_team("web"))
     over_half = List.filled_by(180, n => put("/{n}/{"x".repeat(1000)}", "x"))
     statuses = tasks.map_index(3, _ => submit(os, "large", none, [over_half]).status())
@@ -1289,7 +1211,7 @@ test "an upgrade ends any stored token of the admin's, and the database refuses 
     "update account set token_hash = name::bytea",
   ]
 
-  test_db.run(main, database.Migrations.steps[..20], inserts: earlier, () => {
+  with_server(migrations: 20, inserts: earlier, () => {
     expect test_db.rows("select name from account where token_hash is not null") == [["web"]]
     expect breaks("admin_has_no_stored_token", "update account set token_hash = 'a' where id = 1")
   })
