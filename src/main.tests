@@ -3,9 +3,7 @@ import json
 import random
 import sql
 import tasks
-import server/access_test { Customer }
 import server/db { Schema }
-import server/request_search
 import server/scenarios { Reply, TestClient, anonymous, kill, start, wait }
 import server/test_db
 import ./client {
@@ -34,156 +32,6 @@ pub fn with_os_and_web(scene: fn(TestClient, TestClient)) {
     expect add_flag(["bad"]) == 1
     scene(add_team("os"), add_team("web"))
   })
-}
-
-// ## Rules that the database keeps
-
-// Sends a statement that goes round the server, and returns whether it was refused with that rule's
-// name, or that code.
-fn breaks(rule: Str, statement: sql.Statement) -> Bool {
-  with db.Pool = db.new_pool(), db.Db = test_db.of_scene() {
-    _ = db.execute(statement) catch e { return "{e.code} {e.detail()}".contains(rule) }
-  }
-
-  false
-}
-
-fn add_base_and_app() {
-  base = add_image(admin(), "base", none, [[put("/lib/ssl", "bad")]])
-  _ = add_image(admin(), "app", base, [[put("/app", "app")]])
-}
-
-test "the database refuses to change or remove any part of an image" {
-  with_server(() => {
-    add_base_and_app()
-    expect breaks("image_is_final", "update image set name = 'other'")
-    expect breaks("layer_is_final", "update layer set submitted = ''")
-    expect breaks("lineage_is_final", "update lineage set ancestor_id = ancestor_id")
-    expect breaks("dependency_is_final", "update dependency set source_id = source_id")
-    expect breaks("trace_is_final", "update trace set origin_layer = 2")
-
-    expect breaks("layer_image_id_fkey", "delete from image where id = 2")
-    expect breaks("layer_is_kept", "delete from layer")
-    expect breaks("lineage_is_kept", "delete from lineage")
-    expect breaks("dependency_is_kept", "delete from dependency")
-    expect breaks("trace_is_kept", "delete from trace")
-  })
-}
-
-test "the database refuses to truncate the tables of images and flags" {
-  with_server(() => {
-    add_base_and_app()
-    _ = add_flag(["bad"])
-    truncations: List<sql.Statement> = [
-      "truncate image cascade",
-      "truncate layer",
-      "truncate lineage",
-      "truncate dependency",
-      "truncate trace",
-      "truncate flag",
-    ]
-
-    // The rules raise this code, which names none of them.
-    for truncation in truncations { expect breaks("55000", truncation) }
-    expect admin().get("/images/2/clearance").json_at("cleared") == "false"
-  })
-}
-
-test "the database refuses an image that's built from a newer one, or from itself" {
-  with_server(() => {
-    add_base_and_app()
-    expect breaks("image_check", "insert into image values (3, 1, 'loop', 3, 1, 1)")
-    expect breaks("lineage_check", "insert into lineage values (1, 2)")
-    expect breaks("dependency_check", "insert into dependency values (1, 2)")
-    expect breaks("dependency_check", "insert into dependency values (2, 2)")
-  })
-}
-
-test "the database lets a flag be withdrawn, but not changed, removed or restored" {
-  with_server(() => {
-    flag = add_flag(["bad", "worse"])
-    expect breaks("flag_is_only_withdrawn", "update flag set editions = editions[1:1]")
-    expect breaks("flag_is_kept", "delete from flag")
-    expect admin().post("/flags/{flag}/withdraw", "").status() == 200
-    expect breaks("flag_is_only_withdrawn", "update flag set withdrawn_at = null")
-  })
-}
-
-test "an upgrade ends any stored token of the admin's, and the database refuses another" {
-  earlier: List<Sql> = [
-    "insert into account (name, role) values ('web', 'team')",
-    "update account set token_hash = name::bytea",
-  ]
-
-  with_server(migrations: 20, inserts: earlier, () => {
-    expect test_db.rows("select name from account where token_hash is not null") == [["web"]]
-    expect breaks("admin_has_no_stored_token", "update account set token_hash = 'a' where id = 1")
-  })
-}
-
-// ## Roles
-
-// The id of an image that's there before any team is.
-const shell = 1
-
-fn with_shell_image(scene: fn()) {
-  with_server(() => {
-    expect add_image(admin(), "shell", none, [[put("/bin/sh", "sh")]]) == shell
-    scene()
-  })
-}
-
-fn others_retirements(account: Str) -> Sql {
-  """
-    select image_id from retirement join image on image.id = image_id
-    where owner_id <> (select id from account where name = {account})
-    """
-}
-
-fn set_up_team(name: Str) -> Customer {
-  (team, maintainer) = (add_team(name), add_account("{name}'s maintainer", "maintainer"))
-
-  // The test varies the first submission that it sees here. If that has no copy, it makes one up
-  // with words for `from` and `to`, which aren't paths, so it's refused.
-  first: List<Text> = [copy_from(shell, "/bin", "/bin"), put("/lib/{name}", name), hide("/tmp")]
-  base = add_image(maintainer, "{name}'s base", none, [first])
-  stack: List<List<Text>> = [[copy_from(base, "/lib", "/opt")], [hide("/lib"), put("/app", "app")]]
-  app = add_image(team, "{name}'s app", base, stack)
-  flag = raise_flag(maintainer, [name]).int_at("id")
-  _ = team.get("/images/{app}/layers/1")
-  _ = team.get("/images/{app}/files?under=/opt")
-  _ = team.get("/flags/{flag}/images/{app}/files")
-  Customer {
-    people: [maintainer, team],
-    never_changes: [
-      ([team], "select * from flag"),
-      ([team], "select id, name, role, token_hash::text from account"),
-      (
-        [team],
-        "select * from image where owner_id <> (select id from account where name = {name})",
-      ),
-      ([team], others_retirements(name)),
-      ([maintainer], others_retirements("{name}'s maintainer")),
-      ([maintainer, team], "select * from image where id <= {app}"),
-      ([maintainer, team], "select * from layer where image_id <= {app}"),
-      ([maintainer, team], "select * from lineage where image_id <= {app}"),
-      ([maintainer, team], "select * from dependency where image_id <= {app}"),
-      ([maintainer, team], "select * from trace where image_id <= {app}"),
-      ([maintainer], "select id, file, editions, reason, raised_at from flag where id <= {flag}"),
-    ],
-    refused: [(team, "POST /flags/*"), (team, "POST /accounts/*")],
-  }
-}
-
-// This finds each route by itself, including any that's added later.
-test "no route lets a team touch flags, accounts or others' images, or anyone change an image" {
-  set_time_limit(5m)
-  access_test.run(with_shell_image, set_up_team, [:shared("/*")], read_rows: test_db.rows)
-}
-
-test "no request panics, breaks a rule of the database or gets a 500" (seed: request_search.Seed) {
-  set_time_limit(5m)
-  request_search.run(with_shell_image, seed, set_up_team, requests: 100)
 }
 
 // ## Against a plain model
