@@ -3,51 +3,40 @@ import sql
 import tasks
 import server/scenarios { anonymous, kill, start, wait }
 import ../client {
-  add_account, add_build, add_flag, admin, bad, column, copy_from, planned, planned_sources, put,
-  retire, retired, submit,
+  add_account, add_build, add_flag, admin, bad, column, copy_from, ordered, planned,
+  planned_sources, put, retire, retired, submit,
 }
 import ../main { with_os_and_web, with_server }
 
 with main
 
-test "a retired name leaves the plan, outlasts a restart, and comes back with its next build" {
+test "a name is retired until it's built again, and only through its newest build" {
   with_os_and_web((os, web) => {
-    add_build(1, os, "base", changes: [bad()])
-    add_build(2, web, "app", on: 1)
-    add_build(3, web, "demo", on: 1)
+    add_build(1, web, "demo", changes: [bad()])
+    add_build(2, os, "demo")
+    add_build(3, web, "app")
     expect retired() == ""
 
-    unchanged = ["/images/3", "/images/3/clearance", "/flags/1/images", "/flags/1/rebuild-order"]
-    before = unchanged.map(path => web.get(path).body)
+    image = web.get("/images/1").body
     for _ in 0..2 {
-      reply = retire(web, 3)
-      expect reply.status() == 200 and reply.body == before[0]
+      reply = retire(web, 1)
+      expect reply.status() == 200 and reply.body == image
+      expect [web, os].all(team => team.get("/retired").json_at("items") == "[{image}]")
     }
 
-    plan = web.get("/rebuild-plan").body
-    expect planned("image.id") == "1 2" and planned("wave") == "1 2"
-    expect planned("after") == "[] [1]" and web.get("/rebuild-plan?flag=1").body == plan
-    expect planned("image.id", "?owner=web") == "2"
-    expect [web, os].all(team => team.get("/retired").json_at("items") == "[{before[0]}]")
+    expect retire(os, 1).status() == 403
+    add_build(4, os, "demo", on: 1)
+    expect retired() == "1"
 
-    kill()
-    start([])
-    expect web.get("/rebuild-plan").body == plan and retired() == "3"
-    expect unchanged.map(path => web.get(path).body) == before
-    expect web.get("/images/3/clearance").json_at("cleared") == "false"
-    expect column(web.get("/flags/1/images?status=visible"), "image.id") == ["1", "2", "3"]
-    order = web.get("/flags/1/rebuild-order")
-    expect order.int_at("steps.2.image.id") == 3 and order.int_at("steps.2.wave") == 2
-
-    add_build(4, web, "demo", on: 3)
-    expect planned("image.id") == "1 2 4" and planned("wave") == "1 2 2"
-    expect planned_sources() == "[] [1→1] [1→1]" and planned("after") == "[] [1] [1]"
+    add_build(5, web, "demo", on: 1)
     expect retired() == ""
 
-    late = retire(web, 3)
+    late = retire(web, 1)
     expect late.status() == 409 and late.text_at("code") == "not_newest"
-    expect retire(os, 3).status() == 403 and planned("image.id") == "1 2 4"
-    expect retire(web, 4).status() == 200 and planned("image.id") == "1 2" and retired() == "4"
+    expect retire(os, 2).text_at("code") == "not_newest"
+    expect retire(os, 1).status() == 403 and retire(web, 2).status() == 403
+    expect retired() == "" and planned("image.id") == "5 4"
+    expect retire(web, 5).status() == 200 and retired() == "5"
   })
 }
 
@@ -63,13 +52,30 @@ test "only its owner retires a name, and another's of the same name keeps its st
   })
 }
 
-test "a retired name stays out of the plan when a later flag exposes it" {
+test "a maintainer can retire its own names, and no others" {
+  with_os_and_web((os, _) => {
+    runtime = add_account("runtime", "maintainer")
+    add_build(1, os, "base")
+    add_build(2, runtime, "base")
+    expect retire(runtime, 1).status() == 403 and retire(admin(), 2).status() == 403
+    expect retired() == ""
+    expect retire(runtime, 2).status() == 200 and retired() == "2"
+  })
+}
+
+test "a repeated key gets the first reply, and doesn't retire a later build or another name" {
   with_os_and_web((_, web) => {
-    add_build(1, web, "old", changes: [put("/z", "worse")])
-    expect web.get("/images/1/clearance").json_at("cleared") == "true"
-    expect retire(web, 1).status() == 200 and add_flag(["worse"]) == 2
-    expect planned("image.id") == "" and planned("image.id", "?flag=2") == ""
-    expect web.get("/images/1/clearance").json_at("cleared") == "false"
+    add_build(1, web, "app", changes: [bad()])
+    add_build(2, web, "job", changes: [bad()])
+    keyed = web.with_header("idempotency-key", "k")
+    first = retire(keyed, 1)
+    expect first.status() == 200
+
+    add_build(3, web, "app", changes: [bad()])
+    (again, other) = (retire(keyed, 1), retire(keyed, 2))
+    expect again.status() == 200 and again.body == first.body
+    expect other.status() == 409 and other.text_at("code") == "key_reused"
+    expect retired() == "" and planned("image.id") == "2 3"
   })
 }
 
@@ -83,6 +89,55 @@ test "retired names are listed by id, a page at a time" {
     first = web.get("/retired?limit=1")
     expect column(first, "id") == ["1"]
     expect column(web.get("/retired?limit=1&after={first.text_at("next")}"), "id") == ["2"]
+  })
+}
+
+test "a name that was saved before the upgrade can be retired" {
+  earlier: List<Sql> = ["insert into image (owner_id, name, layers, depth) values (1, 'old', 1, 1)"]
+  with_server(migrations: 21, inserts: earlier, () => {
+    expect retired() == ""
+    expect retire(admin(), 1).status() == 200 and retired() == "1"
+  })
+}
+
+// ## In the plan
+
+test "a retired name leaves the plan, outlasts a restart, and comes back with its next build" {
+  with_os_and_web((os, web) => {
+    add_build(1, os, "base", changes: [bad()])
+    add_build(2, web, "app", on: 1)
+    add_build(3, web, "demo", on: 1)
+    unchanged = ["/images/3", "/images/3/clearance", "/flags/1/images", "/flags/1/rebuild-order"]
+    before = unchanged.map(path => web.get(path).body)
+    expect retire(web, 3).status() == 200
+
+    plan = web.get("/rebuild-plan").body
+    expect planned("image.id") == "1 2" and planned("wave") == "1 2"
+    expect planned("after") == "[] [1]" and web.get("/rebuild-plan?flag=1").body == plan
+    expect planned("image.id", "?owner=web") == "2"
+
+    kill()
+    start([])
+    expect web.get("/rebuild-plan").body == plan and retired() == "3"
+    expect unchanged.map(path => web.get(path).body) == before
+    expect web.get("/images/3/clearance").json_at("cleared") == "false"
+    expect column(web.get("/flags/1/images?status=visible"), "image.id") == ["1", "2", "3"]
+    expect ordered("image.id") == "1 2 3" and ordered("wave") == "1 2 2"
+
+    add_build(4, web, "demo", on: 3)
+    expect planned("image.id") == "1 2 4" and planned("wave") == "1 2 2"
+    expect planned_sources() == "[] [1→1] [1→1]" and planned("after") == "[] [1] [1]"
+    expect retire(web, 4).status() == 200 and planned("image.id") == "1 2"
+  })
+}
+
+test "a retired name stays out of the plan when a later flag exposes it" {
+  with_os_and_web((_, web) => {
+    add_build(1, web, "old", changes: [put("/z", "worse")])
+    expect web.get("/images/1/clearance").json_at("cleared") == "true"
+    expect retire(web, 1).status() == 200 and add_flag(["worse"]) == 2
+    expect planned("image.id") == "" and planned("image.id", "?flag=2") == ""
+    expect web.get("/images/1/clearance").json_at("cleared") == "false"
   })
 }
 
@@ -122,65 +177,6 @@ test "retiring a name breaks its cycle, until it's built again" {
 
     add_build(5, web, "sdk", on: 3)
     expect planned("cycle") == "[2,4,5] [2,4,5] [2,4,5]" and planned("wave") == "1 1 1"
-  })
-}
-
-test "a name is retired until it's built again, and only through its newest build" {
-  with_os_and_web((os, web) => {
-    add_build(1, web, "demo")
-    add_build(2, os, "demo")
-    add_build(3, web, "app")
-    image = web.get("/images/1").body
-    for _ in 0..2 {
-      reply = retire(web, 1)
-      expect reply.status() == 200 and reply.body == image
-      expect os.get("/retired").json_at("items") == "[{image}]"
-    }
-
-    expect retire(os, 1).status() == 403
-    add_build(4, os, "demo", on: 1)
-    expect retired() == "1"
-
-    add_build(5, web, "demo")
-    late = retire(web, 1)
-    expect late.status() == 409 and late.text_at("code") == "not_newest"
-    expect retire(os, 2).text_at("code") == "not_newest" and retire(web, 2).status() == 403
-    expect retired() == ""
-  })
-}
-
-test "a repeated key gets the first reply, and doesn't retire a later build or another name" {
-  with_os_and_web((_, web) => {
-    add_build(1, web, "app", changes: [bad()])
-    add_build(2, web, "job", changes: [bad()])
-    keyed = web.with_header("idempotency-key", "k")
-    first = retire(keyed, 1)
-    expect first.status() == 200
-
-    add_build(3, web, "app", changes: [bad()])
-    (again, other) = (retire(keyed, 1), retire(keyed, 2))
-    expect again.status() == 200 and again.body == first.body
-    expect other.status() == 409 and other.text_at("code") == "key_reused"
-    expect retired() == "" and planned("image.id") == "2 3"
-  })
-}
-
-test "a maintainer can retire its own names, and no others" {
-  with_os_and_web((os, _) => {
-    runtime = add_account("runtime", "maintainer")
-    add_build(1, os, "base")
-    add_build(2, runtime, "base")
-    expect retire(runtime, 1).status() == 403 and retire(admin(), 2).status() == 403
-    expect retired() == ""
-    expect retire(runtime, 2).status() == 200 and retired() == "2"
-  })
-}
-
-test "a name that was saved before the upgrade can be retired" {
-  earlier: List<Sql> = ["insert into image (owner_id, name, layers, depth) values (1, 'old', 1, 1)"]
-  with_server(migrations: 21, inserts: earlier, () => {
-    expect retired() == ""
-    expect retire(admin(), 1).status() == 200 and retired() == "1"
   })
 }
 
