@@ -166,7 +166,7 @@ calculation's answer to the next.
   that has that problem. Which paths are allowed is only tested.
 - Once layers are past those checks and the checks on size, they're refused exactly when a copy would
   put a file in place of a directory. So a copy only buries a file by writing beneath it
-  (src/builds.stet). Only a directory that has a visible file counts, so a copy onto an empty one isn't
+  (src/new_images.stet). Only a directory that has a visible file counts, so a copy onto an empty one isn't
   refused. The checks on size are only tested, as is which refusal you get and which copy it names.
 - No file that a layer shipped is forgotten. Each is called visible, buried or replaced by what's at
   its path in the end. Its `origin` and `placed_by` are from the last time that its edition was put at

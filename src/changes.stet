@@ -27,14 +27,15 @@ pub data Hide { path: FilePath }
 // Copies a file from another image's final contents, or else all the files beneath a directory.
 pub data CopyFrom { image: Int, from: FilePath, to: FilePath }
 
-pub data Source { image: Int, path: Text }
+// The file or directory that a copy reads.
+pub data CopySource { image: Int, path: Text }
 
-pub fn CopyFrom.source(self) -> Source { Source { image: @image, path: @from } }
+pub fn CopyFrom.source(self) -> CopySource { CopySource { image: @image, path: @from } }
 
 // The visible files at or beneath each source, by their paths there.
-pub type Sources = Map<Source, Map<Text, File>>
+pub type CopySources = Map<CopySource, Map<Text, File>>
 
-pub fn CopyFrom.files(self, sources: Sources) -> read Map<Text, File> {
+pub fn CopyFrom.files(self, sources: CopySources) -> read Map<Text, File> {
   sources.get(@source()) else panic("every copy's source has been looked up")
 }
 
@@ -64,7 +65,7 @@ spec fn is_copy(file: File, original: File, id: LayerId) -> Bool {
 spec fn is_carried_out(
   change: Change,
   id: LayerId,
-  sources: Sources,
+  sources: CopySources,
   files: Map<Text, File>,
 ) -> Bool {
   match change {
@@ -80,7 +81,7 @@ spec fn is_carried_out(
   }
 }
 
-spec fn writes(change: Change, id: LayerId, sources: Sources, path: Text, file: File) -> Bool {
+spec fn writes(change: Change, id: LayerId, sources: CopySources, path: Text, file: File) -> Bool {
   match change {
     :put(put) => path == put.path and is_put(file, put, id)
     :hide(_) => false
@@ -92,7 +93,7 @@ spec fn writes(change: Change, id: LayerId, sources: Sources, path: Text, file: 
 }
 
 // Whether a change asks for a file at `path`.
-spec fn targets(change: Change, sources: Sources, path: Text) -> Bool {
+spec fn targets(change: Change, sources: CopySources, path: Text) -> Bool {
   match change {
     :put(put) => path == put.path
     :hide(_) => false
@@ -102,16 +103,16 @@ spec fn targets(change: Change, sources: Sources, path: Text) -> Bool {
 }
 
 // Whether a change is a copy that writes a file at `path`.
-pub spec fn copies_to(change: Change, sources: Sources, path: Text) -> Bool {
+pub spec fn copies_to(change: Change, sources: CopySources, path: Text) -> Bool {
   change is :copy_from(_) and targets(change, sources, path)
 }
 
-spec fn any_targets(changes: [Change], sources: Sources, path: Text) -> Bool {
+spec fn any_targets(changes: [Change], sources: CopySources, path: Text) -> Bool {
   any change in changes { targets(change, sources, path) }
 }
 
 // Whether a copy sends two of its own files to one path.
-spec fn collides(change: Change, sources: Sources) -> Bool {
+spec fn collides(change: Change, sources: CopySources) -> Bool {
   change is :copy_from(copied)
     and sources.get(copied.source()) is some(originals)
     and any one, _ in originals {
@@ -124,7 +125,7 @@ spec fn collides(change: Change, sources: Sources) -> Bool {
 }
 
 // Whether a change has this problem, whatever else is in its list.
-spec fn is_faulty(change: Change, sources: Sources, problem: Problem) -> Bool {
+spec fn is_faulty(change: Change, sources: CopySources, problem: Problem) -> Bool {
   match problem {
     :written_twice => collides(change, sources)
     :beneath_file => false
@@ -137,13 +138,13 @@ spec fn is_faulty(change: Change, sources: Sources, problem: Problem) -> Bool {
   }
 }
 
-spec fn repeats(changes: [Change], sources: Sources, at: Int) -> Bool {
+spec fn repeats(changes: [Change], sources: CopySources, at: Int) -> Bool {
   0 <= at < changes.size and any path: Text {
     targets(changes[at], sources, path) and any_targets(changes[..at], sources, path)
   }
 }
 
-spec fn is_beneath_file(change: Change, changes: [Change], sources: Sources) -> Bool {
+spec fn is_beneath_file(change: Change, changes: [Change], sources: CopySources) -> Bool {
   any path: Text {
     targets(change, sources, path) and any above: Text {
       is_beneath(path, above) and any_targets(changes, sources, above)
@@ -152,7 +153,7 @@ spec fn is_beneath_file(change: Change, changes: [Change], sources: Sources) -> 
 }
 
 // Whether the change at position `at` has this problem.
-spec fn has_problem(changes: [Change], sources: Sources, at: Int, problem: Problem) -> Bool {
+spec fn has_problem(changes: [Change], sources: CopySources, at: Int, problem: Problem) -> Bool {
   change = changes.get(at) else return false
   is_faulty(change, sources, problem)
     or (problem is :written_twice and repeats(changes, sources, at))
@@ -160,7 +161,7 @@ spec fn has_problem(changes: [Change], sources: Sources, at: Int, problem: Probl
 }
 
 // Changes that contradict each other are refused, so their order never matters.
-pub fn to_layer(id: LayerId, changes: [Change], sources: Sources) -> Layer {
+pub fn to_layer(id: LayerId, changes: [Change], sources: CopySources) -> Layer {
   // No file is lost, and none is made up.
   claim if succeeds {
     every change in changes { is_carried_out(change, id, sources, result.files) }
@@ -226,7 +227,7 @@ pub fn to_layer(id: LayerId, changes: [Change], sources: Sources) -> Layer {
 }
 
 // Returns the position of the first copy that writes a file at any of these paths.
-pub fn find_copy_to(changes: [Change], sources: Sources, wanted: Set<Text>) -> Int? {
+pub fn find_copy_to(changes: [Change], sources: CopySources, wanted: Set<Text>) -> Int? {
   claim if result is some(at) {
     0 <= at < changes.size and any path in wanted { copies_to(changes[at], sources, path) }
   }
@@ -253,7 +254,7 @@ spec fn Draft.keeps(self, before: Draft) -> Bool {
 }
 
 // It has all that it had before, and what the change writes, and nothing else.
-spec fn Draft.carries_on(self, before: Draft, change: Change, sources: Sources) -> Bool {
+spec fn Draft.carries_on(self, before: Draft, change: Change, sources: CopySources) -> Bool {
   @keeps(before)
     and is_carried_out(change, @id, sources, @layer.files)
     and every path, file in @layer.files {
@@ -262,14 +263,14 @@ spec fn Draft.carries_on(self, before: Draft, change: Change, sources: Sources) 
 }
 
 // Whether a change has this problem, by itself or with the files that are already written.
-spec fn Draft.refuses(self, change: Change, sources: Sources, problem: Problem) -> Bool {
+spec fn Draft.refuses(self, change: Change, sources: CopySources, problem: Problem) -> Bool {
   is_faulty(change, sources, problem)
     or (problem is :written_twice
       and any path, _ in @layer.files { targets(change, sources, path) })
 }
 
 // It has noted that the change at `at` wrote just the paths that it asks for.
-spec fn Draft.records(self, before: Draft, at: Int, change: Change, sources: Sources) -> Bool {
+spec fn Draft.records(self, before: Draft, at: Int, change: Change, sources: CopySources) -> Bool {
   every path: Text {
     if targets(change, sources, path) {
       @layer.files.has(path) and @written_by.get(path) == at
@@ -287,7 +288,7 @@ fn Draft.put(edit self, at: Int, put: Put) {
   @write(at, put.path, File { edition: put.edition, origin, placed_by: @id })
 }
 
-fn Draft.copy_in(edit self, at: Int, copied: CopyFrom, sources: Sources) {
+fn Draft.copy_in(edit self, at: Int, copied: CopyFrom, sources: CopySources) {
   claim if succeeds { @carries_on(old self, :copy_from(copied), sources) }
   claim if succeeds { @records(old self, at, :copy_from(copied), sources) }
   claim if succeeds {

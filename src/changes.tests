@@ -12,12 +12,12 @@ const first_origin = Origin { image: 1, layer: 4, path: "/first" }
 
 fn layer_of(listed: [Change]) -> Layer {
   file = File { edition, origin: first_origin, placed_by: LayerId { image: 3, layer: 1 } }
-  var sources: Sources = Map()
+  var sources: CopySources = Map()
   for path in ["/lib", "/lib/ssl"] {
-    sources[Source { image: 3, path }] = Map.of_pairs([("/lib/ssl", file)])
+    sources[CopySource { image: 3, path }] = Map.of_pairs([("/lib/ssl", file)])
   }
 
-  sources[Source { image: 3, path: "/etc" }] = Map()
+  sources[CopySource { image: 3, path: "/etc" }] = Map()
   to_layer(id, listed, sources)
 }
 

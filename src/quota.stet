@@ -5,7 +5,7 @@ import server/db { Tx }
 import server/http { SignedIn }
 import server/row
 import ./access
-import ./builds { Build }
+import ./new_images { PreparedImage }
 
 pub data Quota { bytes: Int }
 
@@ -15,9 +15,9 @@ pub fn from_settings() -> Quota {
 }
 
 // Locks the account's total until the commit, so submissions can't pass the quota together.
-pub fn charge(edit tx: Tx, caller: SignedIn<Text>, build: Build, has_key: Bool) {
+pub fn charge(edit tx: Tx, caller: SignedIn<Text>, image: PreparedImage, has_key: Bool) {
   used = row.required(tx.execute_one<Int>("""
-    insert into {access.own_usage(caller)} (bytes) values ({price_of(build, has_key)})
+    insert into {access.own_usage(caller)} (bytes) values ({price_of(image, has_key)})
     on conflict (account_id) do update set bytes = usage.bytes + excluded.bytes
     returning bytes
     """))
@@ -30,7 +30,7 @@ pub fn charge(edit tx: Tx, caller: SignedIn<Text>, build: Build, has_key: Bool) 
 
 // Pages are seldom as empty as `most_bytes` allows for, so this is nearer to what's really stored.
 // The database then grows by at most half as much again.
-fn price_of(build: Build, has_key: Bool) -> Int { most_bytes(build, has_key) * 2 / 3 }
+fn price_of(image: PreparedImage, has_key: Bool) -> Int { most_bytes(image, has_key) * 2 / 3 }
 
 // What a row and its index entries may take, apart from its paths, its name or its JSON. A file's
 // row has a digest, which two indexes repeat.
@@ -40,11 +40,11 @@ const file_row_bytes = 500
 // An idempotency key is kept for a day, with the reply, which repeats the name.
 const key_bytes = 1200
 
-fn most_bytes(build: Build, has_key: Bool) -> Int {
-  var bytes = row_bytes * (1 + build.depth + build.built_from.size) + indexed_bytes(build.name)
-  if has_key { bytes += key_bytes + build.name.size }
-  for layer in build.submitted { bytes += row_bytes + layer.size }
-  for place, difference in build.differences {
+fn most_bytes(image: PreparedImage, has_key: Bool) -> Int {
+  var bytes = row_bytes * (1 + image.depth + image.built_from.size) + indexed_bytes(image.name)
+  if has_key { bytes += key_bytes + image.name.size }
+  for layer in image.submitted { bytes += row_bytes + layer.size }
+  for place, difference in image.differences {
     bytes += file_row_bytes + indexed_bytes(place.path) + difference.trace.file.origin.path.size
   }
 

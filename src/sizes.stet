@@ -1,6 +1,6 @@
 // Limits an image's size. A short list of copies can stand for a great many files, so the limit on
 // a request's body isn't enough.
-import ./changes { Change, Sources }
+import ./changes { Change, CopySources }
 import ./contents { Contents }
 import ./paths
 
@@ -20,7 +20,7 @@ pub fn Footprint.add_file(edit self, path_bytes: Int) {
 }
 
 // Counts what a change would write, before any of it is built.
-pub fn Footprint.add_change(edit self, change: Change, sources: Sources) {
+pub fn Footprint.add_change(edit self, change: Change, sources: CopySources) {
   match change {
     :put(put) => @add_file(2 * put.path.size)
     :hide(_) => {}

@@ -12,7 +12,7 @@ test "a copy counts each file, each time" {
   copied = CopyFrom { image: 1, from: "/a", to: "/to" }
   origin = Origin { image: 1, layer: 1, path: "/origin" }
   file = File { edition: "e", origin, placed_by: LayerId { image: 1, layer: 1 } }
-  var sources: Sources = Map(), footprint = Footprint {}
+  var sources: CopySources = Map(), footprint = Footprint {}
   sources[copied.source()] = Map.of_pairs([("/a/b", file), ("/a/c", file)])
   for _ in 0..2 { footprint.add_change(:copy_from(copied), sources) }
   expect footprint == Footprint { files: 4, path_bytes: 4 * (5 + 7) }
@@ -42,7 +42,7 @@ fn or_root(path: Str) -> Text {
 }
 
 test "a change is counted as just the files and paths that it turns out to write" (seed: u64) {
-  var rng = random.new(seed), sources: Sources = Map(), footprint = Footprint {}
+  var rng = random.new(seed), sources: CopySources = Map(), footprint = Footprint {}
   (from, to, id) = (some_names(edit rng), some_names(edit rng), LayerId { image: 1, layer: 1 })
   edition = "sha256:{"0".repeat(64)}"
   copied = CopyFrom { image: 1, from: or_root(from), to: or_root(to) }

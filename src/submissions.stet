@@ -8,7 +8,7 @@ import server/repeats
 import server/row
 import server/verbs
 import ./access
-import ./builds { Build, NewImage }
+import ./new_images { PreparedImage, NewImage }
 import ./images { Image }
 import ./quota
 import ./traces
@@ -32,12 +32,12 @@ fn submit(call: http.Call<SignedIn<Text>>) -> http.Response {
   key = repeats.key_sent(call)
   has_key = key is not none
   turns.in_turn(() => {
-    build = builds.prepare(call.inputs<Inputs>().new)
+    image = new_images.prepare(call.inputs<Inputs>().new)
     verbs.change_once<http.Router<Text>, SignedIn<Text>, Inputs, Created<Image>, error.Error>(
       call,
       key,
       :optional,
-      (caller, tx) => save(caller, edit tx, build, has_key),
+      (caller, tx) => save(caller, edit tx, image, has_key),
     )
   })
 }
@@ -59,19 +59,24 @@ Route is FromLiteral<()> {
 }
 
 // All that the image is built from has already been saved, so its id is above theirs.
-fn save(caller: SignedIn<Text>, edit tx: Tx, build: Build, has_key: Bool) -> Created<Image> {
-  quota.charge(edit tx, caller, build, has_key)
+fn save(
+  caller: SignedIn<Text>,
+  edit tx: Tx,
+  image: PreparedImage,
+  has_key: Bool,
+) -> Created<Image> {
+  quota.charge(edit tx, caller, image, has_key)
   id = row.required(tx.execute_one<Int>("""
     insert into {access.own_images(caller)} (owner_id, name, parent_id, layers, depth)
     values (
-      {access.account_id(caller)}, {build.name}, {build.parent}, {build.submitted.size}, {build.depth})
+      {access.account_id(caller)}, {image.name}, {image.parent}, {image.submitted.size}, {image.depth})
     returning id
     """))
 
-  save_lineage(edit tx, id, build.parent)
-  save_layers(edit tx, id, build.submitted)
-  save_dependencies(edit tx, id, build.built_from)
-  traces.save(edit tx, id, build.differences)
+  save_lineage(edit tx, id, image.parent)
+  save_layers(edit tx, id, image.submitted)
+  save_dependencies(edit tx, id, image.built_from)
+  traces.save(edit tx, id, image.differences)
   Created(images.get(edit tx, id))
 }
 

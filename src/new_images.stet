@@ -5,7 +5,7 @@ import error
 import json { Json }
 import server/db
 import ./access
-import ./changes { Change, Sources }
+import ./changes { Change, CopySources }
 import ./contents { Contents, Difference, Place }
 import ./layers { Layer, LayerId }
 import ./paths { is_beneath }
@@ -27,7 +27,7 @@ pub data NewLayer is Json { note: Note? = none, changes: List<Change> }
 pub data NewImage is Json { name: Name, parent: Int? = none, layers: NewLayers }
 
 // An image that's ready to be saved.
-pub data Build {
+pub data PreparedImage {
   name: Text,
   parent: Int?,
   depth: Int,             // Its layers, with those that it inherits.
@@ -37,7 +37,7 @@ pub data Build {
 }
 
 // Fails with 422 if the image can't be built.
-pub fn prepare(new: NewImage) -> Build {
+pub fn prepare(new: NewImage) -> PreparedImage {
   depth = inherited_depth(new.parent) + new.layers.size
   if depth > max_layers {
     fail too_large("would make over {max_layers} with the parent's")
@@ -49,7 +49,7 @@ pub fn prepare(new: NewImage) -> Build {
   if new.parent is some(parent) { built_from.add(parent) }
 
   // On this core, it would hold up other requests.
-  build = cores.compute(() => Build {
+  prepared = cores.compute(() => PreparedImage {
     name: new.name,
     parent: new.parent,
     depth,
@@ -58,7 +58,7 @@ pub fn prepare(new: NewImage) -> Build {
     differences: apply_layers(new.layers, inherited, sources),
   })
 
-  build else fail error.unavailable("there's too much work to do")
+  prepared else fail error.unavailable("there's too much work to do")
 }
 
 fn inherited_depth(parent: Int?) -> u16 {
@@ -68,8 +68,8 @@ fn inherited_depth(parent: Int?) -> u16 {
 }
 
 // Stops as soon as the layers are known to write too much.
-fn load_sources(new: [NewLayer]) -> Sources {
-  var sources: Sources = Map(), written = Footprint {}
+fn load_sources(new: [NewLayer]) -> CopySources {
+  var sources: CopySources = Map(), written = Footprint {}
   for layer in new {
     for change in layer.changes {
       if change is :copy_from(copied) and not sources.has(copied.source()) {
@@ -86,7 +86,7 @@ fn load_sources(new: [NewLayer]) -> Sources {
 }
 
 // `stack` has the parent's files, and then the layers that `new` makes.
-spec fn copies_onto_directory(new: [NewLayer], sources: Sources, stack: [Layer]) -> Bool {
+spec fn copies_onto_directory(new: [NewLayer], sources: CopySources, stack: [Layer]) -> Bool {
   any at in 0..new.size {
     any change in new[at].changes {
       any path: Text {
@@ -97,7 +97,11 @@ spec fn copies_onto_directory(new: [NewLayer], sources: Sources, stack: [Layer])
 }
 
 // Returns how the new image's contents differ from its parent's.
-fn apply_layers(new: [NewLayer], inherited: Contents, sources: Sources) -> Map<Place, Difference> {
+fn apply_layers(
+  new: [NewLayer],
+  inherited: Contents,
+  sources: CopySources,
+) -> Map<Place, Difference> {
   // Layers that make sense, and aren't too large, are refused just if a copy lands on a directory.
   claim succeeds
     == (to_layers(new, sources) returns added
@@ -119,7 +123,7 @@ fn apply_layers(new: [NewLayer], inherited: Contents, sources: Sources) -> Map<P
 // The id of the layer at this position in a submission.
 fn id_at(at: Int) -> LayerId { LayerId { image: unsaved_image, layer: at + 1 } }
 
-fn to_layers(new: [NewLayer], sources: Sources) -> List<Layer> {
+fn to_layers(new: [NewLayer], sources: CopySources) -> List<Layer> {
   claim succeeds == every at in 0..new.size {
     changes.to_layer(id_at(at), new[at].changes, sources) returns _
   }
@@ -149,12 +153,12 @@ fn to_layers(new: [NewLayer], sources: Sources) -> List<Layer> {
 }
 
 // What check_copies needs to know of the stack: each copied file is in the layer that copies it.
-spec fn is_made_from(stack: [Layer], new: [NewLayer], sources: Sources) -> Bool {
+spec fn is_made_from(stack: [Layer], new: [NewLayer], sources: CopySources) -> Bool {
   stack.size == new.size + 1
     and every at in 0..new.size { has_copies(stack[at + 1], new[at], sources) }
 }
 
-spec fn has_copies(layer: Layer, new: NewLayer, sources: Sources) -> Bool {
+spec fn has_copies(layer: Layer, new: NewLayer, sources: CopySources) -> Bool {
   every change in new.changes {
     every path: Text {
       if changes.copies_to(change, sources, path) { layer.files.has(path) }
@@ -164,7 +168,7 @@ spec fn has_copies(layer: Layer, new: NewLayer, sources: Sources) -> Bool {
 
 // Docker would put such a file inside the directory, and a put would replace the directory with it.
 // There's no telling which the team meant, and a wrong guess could clear an exposed image.
-fn check_copies(new: [NewLayer], sources: Sources, stack: [Layer]) {
+fn check_copies(new: [NewLayer], sources: CopySources, stack: [Layer]) {
   proved require is_made_from(stack, new, sources)
   claim fails == copies_onto_directory(new, sources, stack)
 
@@ -195,7 +199,7 @@ fn refusal(field: Str, reason: error.Sentence, code: error.Sentence) -> error.Er
 }
 
 // A copy can bury a file by writing beneath it, but never by taking its directory's place.
-spec fn may_bury(change: Change, sources: Sources, path: Text) -> Bool {
+spec fn may_bury(change: Change, sources: CopySources, path: Text) -> Bool {
   match change {
     :hide(hide) => path == hide.path or is_beneath(path, hide.path)
     :put(put) => is_beneath(path, put.path) or is_beneath(put.path, path)
@@ -208,7 +212,7 @@ spec fn may_bury(change: Change, sources: Sources, path: Text) -> Bool {
 // In a submission that's accepted, a layer only buries a file if one of its changes may.
 pub proof fn no_file_is_buried_by_mistake(
   new: [NewLayer],
-  sources: Sources,
+  sources: CopySources,
   stack: [Layer],
   at: Int,
   path: Text,
