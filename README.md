@@ -183,7 +183,7 @@ The rest take as given which images are exposed, what each is built from, which 
 build, and which were retired. Finding those out is only tested.
 
 - In the rebuild order, an image comes `after` just those that it's directly built from and that are
-  in the order too. It gets the earliest wave that's later than theirs (src/rebuilds.stet). That's
+  in the order too. It gets the earliest wave that's later than theirs (src/orders.stet). That's
   about the very builds that it was made from, and not newer ones of the same names.
 - The plan has exactly one step for each name whose newest build is exposed and isn't retired, and no
   other (src/plans.stet).

@@ -146,8 +146,8 @@ fn plan_from(facts: Facts, owner: Text?) -> Plan {
       sources: step.sources.map(source => Source { was: source.was, use: newest[source.use] }),
       after: step.after,
       ready: step.is_ready,
-      cycle: step.turn.cycle,
-      wave: step.turn.wave,
+      cycle: step.timing.cycle,
+      wave: step.timing.wave,
     }
   })
 

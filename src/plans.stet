@@ -1,9 +1,16 @@
-// Which names have to be rebuilt, on what, and when. A name goes by the id of its newest build.
+// The rebuild plan: which names have to be rebuilt, on what, and when. A name goes by the id of its
+// newest build.
 import ./sources { Source, World }
-import ./waves { Turn }
+import ./waves { Timing }
 
 // `after` has the builds to use that have steps of their own.
-pub data Step { image: Int, sources: List<Source>, after: List<Int>, is_ready: Bool, turn: Turn }
+pub data Step {
+  image: Int,
+  sources: List<Source>,
+  after: List<Int>,
+  is_ready: Bool,
+  timing: Timing,
+}
 
 // A name is retired if `retired` has its newest build.
 pub fn plan(world: World, retired: Set<Int>) -> List<Step> {
@@ -62,20 +69,20 @@ pub fn plan(world: World, retired: Set<Int>) -> List<Step> {
   }
 
   prove every name, others in after { not others.has(name) }
-  turns = waves.assign(after)
+  timings = waves.assign(after)
   var steps = names.map(name => Step {
     image: name,
     sources: sources_by_name[name],
     after: after[name],
     is_ready: can_start(sources_by_name[name], world.exposed),
-    turn: turns[name],
+    timing: timings[name],
   })
 
-  steps.sort_by(step => (step.turn.wave, step.image))
+  steps.sort_by(step => (step.timing.wave, step.image))
   prove every step in steps {
     sources_by_name.get(step.image) == step.sources
       and after.get(step.image) == step.after
-      and turns.get(step.image) == step.turn
+      and timings.get(step.image) == step.timing
       and step.is_ready == has_no_exposed_use(step.sources, world.exposed)
   }
 
@@ -88,23 +95,23 @@ pub fn plan(world: World, retired: Set<Int>) -> List<Step> {
       if step.after.has(other.image) { comes_after(step, other) }
     }
   } by {
-    prove waves.is_late_enough(step.image, step.turn, after, turns)
+    prove waves.is_late_enough(step.image, step.timing, after, timings)
   }
 
   prove every step in steps {
-    every id in step.after { turns.has(id) and after.has(id) }
+    every id in step.after { timings.has(id) and after.has(id) }
   } by {
-    prove waves.is_late_enough(step.image, step.turn, after, turns)
+    prove waves.is_late_enough(step.image, step.timing, after, timings)
   }
 
   steps
 }
 
 spec fn comes_after(step: Step, other: Step) -> Bool {
-  other.turn.wave < step.turn.wave
-    or (other.turn == step.turn
-      and step.turn.cycle.has(step.image)
-      and step.turn.cycle.has(other.image))
+  other.timing.wave < step.timing.wave
+    or (other.timing == step.timing
+      and step.timing.cycle.has(step.image)
+      and step.timing.cycle.has(other.image))
 }
 
 // ## What a step waits for

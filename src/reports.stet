@@ -12,7 +12,7 @@ import ./clearance { Clearance, FlagTerms, Sighting }
 import ./contents { Fate }
 import ./flags
 import ./images { Image }
-import ./rebuilds { Exposed }
+import ./orders { Exposed }
 import ./traces { ShownFile }
 
 pub fn add_routes(edit router: http.Router<Text>) {
@@ -117,7 +117,7 @@ fn show_rebuild_order(_: SignedIn<Text>, request: http.Request, id: Int) -> http
 }
 
 fn order_from(rows: [ExposedRow]) -> RebuildOrder {
-  turns = rebuilds.plan(rows.map(row => Exposed {
+  positions = orders.order(rows.map(row => Exposed {
     id: row.image.id.value,
     newest_build: row.newest_build,
     built_from: row.built_from,
@@ -125,8 +125,8 @@ fn order_from(rows: [ExposedRow]) -> RebuildOrder {
 
   var steps = List<Step>()
   for ExposedRow { image, introduces_fault, .. } in rows {
-    if turns.get(image.id.value) is some(turn) {
-      steps.push(Step { wave: turn.wave, image, after: turn.after, introduces_fault })
+    if positions.get(image.id.value) is some(position) {
+      steps.push(Step { wave: position.wave, image, after: position.after, introduces_fault })
     }
   }
 

@@ -8,7 +8,7 @@ import server/repeats
 import server/row
 import server/verbs
 import ./access
-import ./new_images { PreparedImage, NewImage }
+import ./new_images { NewImage, PreparedImage }
 import ./images { Image }
 import ./quota
 import ./traces

@@ -3,11 +3,11 @@ import graph
 
 // `cycle` has the steps that this one waits for and that wait for it, and itself if there are any.
 // They share the list, since a copy for each would take memory by the square of its size.
-pub data Turn { wave: Int, cycle: Frozen<List<Int>> }
+pub data Timing { wave: Int, cycle: Frozen<List<Int>> }
 
 // `after` has each step, and the others that it waits for directly.
-pub fn assign(after: Map<Int, List<Int>>) -> Map<Int, Turn> {
-  claim every step, turn in result { is_late_enough(step, turn, after, result) }
+pub fn assign(after: Map<Int, List<Int>>) -> Map<Int, Timing> {
+  claim every step, timing in result { is_late_enough(step, timing, after, result) }
 
   var edges = List<(Int, Int)>()
   for step, others in after {
@@ -15,45 +15,45 @@ pub fn assign(after: Map<Int, List<Int>>) -> Map<Int, Turn> {
   }
 
   // A group is a cycle or a lone step, and comes after the groups that it waits for.
-  var turns = Map<Int, Turn>()
+  var timings = Map<Int, Timing>()
   for group in graph.strongly_connected_components(after.keys(), edges) {
-    invariant every step, turn in turns { is_late_enough(step, turn, after, turns) }
+    invariant every step, timing in timings { is_late_enough(step, timing, after, timings) }
 
-    if group.any(step => turns.has(step)) { panic("each step is in just one group") }
-    turn = earliest_turn(group, after, turns)
-    spec before = turns
+    if group.any(step => timings.has(step)) { panic("each step is in just one group") }
+    timing = earliest_timing(group, after, timings)
+    spec before = timings
     for at, step in group {
       invariant every id: Int {
-        turns.get(id) == if group[..at].has(id) { some(turn) } else { before.get(id) }
+        timings.get(id) == if group[..at].has(id) { some(timing) } else { before.get(id) }
       }
 
-      turns[step] = turn
+      timings[step] = timing
     }
   }
 
-  turns
+  timings
 }
 
 // A step comes after each other that it waits for, unless they have the same cycle and wave.
 pub spec fn is_late_enough(
   step: Int,
-  turn: Turn,
+  timing: Timing,
   after: Map<Int, List<Int>>,
-  turns: Map<Int, Turn>,
+  timings: Map<Int, Timing>,
 ) -> Bool {
   after.has(step) and every other in after[step] {
     other == step
-      or (turns.get(other) is some(theirs)
-        and (theirs.wave < turn.wave
-          or (theirs == turn and turn.cycle.has(step) and turn.cycle.has(other))))
+      or (timings.get(other) is some(theirs)
+        and (theirs.wave < timing.wave
+          or (theirs == timing and timing.cycle.has(step) and timing.cycle.has(other))))
   }
 }
 
-fn earliest_turn(group: [Int], after: Map<Int, List<Int>>, turns: Map<Int, Turn>) -> Turn {
+fn earliest_timing(group: [Int], after: Map<Int, List<Int>>, timings: Map<Int, Timing>) -> Timing {
   claim every step in group { after.has(step) }
   claim every step in group {
     every other in after[step] {
-      group.has(other) or (turns.has(other) and turns[other].wave < result.wave)
+      group.has(other) or (timings.has(other) and timings[other].wave < result.wave)
     }
   }
 
@@ -65,9 +65,9 @@ fn earliest_turn(group: [Int], after: Map<Int, List<Int>>, turns: Map<Int, Turn>
   var wave = 1
   for step in group {
     for other in after[step] {
-      if not members.has(other) { wave = max(wave, turns[other].wave + 1) }
+      if not members.has(other) { wave = max(wave, timings[other].wave + 1) }
     }
   }
 
-  Turn { wave, cycle: Frozen.of(if group.size > 1 { group.sorted() } else { List<Int>() }) }
+  Timing { wave, cycle: Frozen.of(if group.size > 1 { group.sorted() } else { List<Int>() }) }
 }

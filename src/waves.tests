@@ -19,15 +19,15 @@ test "however four steps wait, a cycle has those that wait for each other, in th
       )
     })
 
-    turns = assign(after)
-    expect turns.size == step_count
-    for step, turn in turns {
+    timings = assign(after)
+    expect timings.size == step_count
+    for step, timing in timings {
       cycle = steps.filter(other => leads_to(after, step, other) and leads_to(after, other, step))
-      expect turn.cycle.value == cycle
+      expect timing.cycle.value == cycle
 
       awaited =
         (cycle + [step]).flat_map(each => copy after[each]).filter(other => not cycle.has(other))
-      expect turn.wave == 1 + (awaited.map(other => turns[other].wave).max() else 0)
+      expect timing.wave == 1 + (awaited.map(other => timings[other].wave).max() else 0)
     }
   }
 }

@@ -3,14 +3,14 @@ fn image(id: Int, built_from: [Int] = [], newest_build: Int? = none) -> Exposed 
 }
 
 fn waves(exposed: [Exposed]) -> List<(Int, Int)> {
-  plan(exposed).map((id, turn) => (id, turn.wave))
+  order(exposed).map((id, position) => (id, position.wave))
 }
 
 test "an image waits for the last of the exposed images that it's built from" {
   expect waves([]).is_empty()
   expect waves([image(1), image(2, [1]), image(3, [1]), image(5, [2, 1, 4]), image(6, [4])])
     == [(1, 1), (2, 2), (3, 2), (5, 3), (6, 1)]
-  expect plan([image(1), image(3, [1, 2])]).get(3) == Turn { wave: 2, after: [1] }
+  expect order([image(1), image(3, [1, 2])]).get(3) == Position { wave: 2, after: [1] }
 }
 
 test "only a rebuild that no longer exposes the fault releases those who wait" {
