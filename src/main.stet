@@ -13,13 +13,14 @@ import server/slots { SlotTable, Slots }
 import ./access { Role }
 import ./accounts
 import ./database
+import ./flags
+import ./images
+import ./order_report
 import ./plan_report
 import ./quota
 import ./reports
 import ./retirements
-import ./flags
 import ./submissions
-import ./images
 
 // Only these write to the database, so no other route can add to an image that's already saved.
 claim never uses Db.write except [
@@ -31,6 +32,10 @@ claim never uses Db.write except [
   accounts.replace_token,
 ]
 
+// A report that isn't paged has to answer however long it is, so it gets more than the usual time
+// and memory. It should be a long read, since those leave most connections to other callers.
+const unpaged_report = http.Options { cpu: 20s, time_limit: 10m, memory: 2 << 30 }
+
 fn add_routes(edit router: http.Router<Text>) {
   accounts.add_routes(edit router)
   images.add_routes(edit router)
@@ -38,7 +43,11 @@ fn add_routes(edit router: http.Router<Text>) {
   retirements.add_routes(edit router)
   flags.add_routes(edit router)
   reports.add_routes(edit router)
-  plan_report.add_routes(edit router)
+  router.with(unpaged_report, large => {
+    order_report.add_routes(edit large)
+    plan_report.add_routes(edit large)
+  })
+
   router.health("/healthz", () => true)
 }
 

@@ -12,27 +12,24 @@ import ./exposures { Build, History }
 import ./flags
 import ./images { Image }
 import ./plans
-import ./reports
 import ./sources { World }
 import ./traces
 
-pub fn add_routes(edit router: http.Router<Text>) {
-  router.with(reports.whole_report, large => large.read("GET /rebuild-plan", show_plan))
-}
+pub fn add_routes(edit router: http.Router<Text>) { router.read("GET /rebuild-plan", show_plan) }
 
-data Step is Json {
+data ShownStep is Json {
   image: Image,
   flags: List<Int>,
   introduces_fault: Bool,
-  sources: List<Source>,
+  sources: List<ShownSource>,
   after: List<Int>,
   ready: Bool,
   cycle: Frozen<List<Int>>,
   wave: Int,
 }
 
-data Source is Json { was: Int, use: Image }
-data Plan is Json { steps: List<Step> }
+data ShownSource is Json { was: Int, use: Image }
+data ShownPlan is Json { steps: List<ShownStep> }
 
 // An empty `flag` is `some(none)`, so that it can be refused.
 data Filter is http.Query { flag: Text?? = none, owner: Text? = none }
@@ -132,18 +129,18 @@ fn counted_flags(edit tx: Tx, only_flag: Int?) -> List<Int> {
   tx.all<Int>("select id from {access.flags()} where withdrawn_at is null")
 }
 
-fn plan_from(facts: Facts, owner: Text?) -> Plan {
+fn plan_from(facts: Facts, owner: Text?) -> ShownPlan {
   builds = Map.of(facts.needed + facts.mentioned, build => (build.id, copy build))
   exposed = exposures.find(facts.needed, builds, facts.histories)
   newest = Map.of(facts.newest, image => (image.id.value, copy image))
   world = World { builds, exposed: Set.of(exposed.keys()) }
   steps = plans.plan(world, Set.of(facts.retired)).filter_map(step => {
     if owner is some(wanted) and newest[step.image].owner != wanted { return none }
-    Step {
+    ShownStep {
       image: newest[step.image],
       flags: exposed[step.image].flags,
       introduces_fault: exposed[step.image].introduces_fault,
-      sources: step.sources.map(source => Source { was: source.was, use: newest[source.use] }),
+      sources: step.sources.map(source => ShownSource { was: source.was, use: newest[source.use] }),
       after: step.after,
       ready: step.is_ready,
       cycle: step.timing.cycle,
@@ -151,5 +148,5 @@ fn plan_from(facts: Facts, owner: Text?) -> Plan {
     }
   })
 
-  Plan { steps }
+  ShownPlan { steps }
 }
