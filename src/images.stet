@@ -36,13 +36,6 @@ pub fn all() -> sql.Rows<Image> {
     """
 }
 
-// The newest build of each name.
-pub fn newest() -> sql.Rows<Image> {
-  all().where(
-    "id in (select max(image.id) from {access.images()} group by image.owner_id, image.name)"
-  )
-}
-
 // Fails with 404 if there's no such image.
 pub fn get(edit tx: Tx, id: Int) -> Image { error.found(tx.find<Image>(all(), id)) }
 

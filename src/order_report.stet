@@ -8,6 +8,7 @@ import server/verbs { Verbs }
 import ./access
 import ./flags
 import ./images { Image }
+import ./names
 import ./orders { Exposed }
 import ./traces
 
@@ -32,7 +33,7 @@ data ExposedRow is Row {
 fn show_order(_: SignedIn<Text>, request: http.Request, id: Int) -> http.Response {
   editions = db.snapshot(tx => flags.get(edit tx, id)).editions
   var rows = List<ExposedRow>()
-  db.each_batch<ExposedRow, error.Error>(images_to_rebuild(editions), batch => rows.append(batch))
+  db.each_batch<ExposedRow, error.Error>(exposed_builds(editions), batch => rows.append(batch))
   http.json(200, request.compute(() => json.encode(order_from(rows))))
 }
 
@@ -54,23 +55,26 @@ fn order_from(rows: [ExposedRow]) -> ShownOrder {
   ShownOrder { steps }
 }
 
-// The exposed builds of each name whose newest build is one of them. A name that's been fixed is
-// dropped as a whole, so its old builds are never sent.
-fn images_to_rebuild(editions: [Text]) -> sql.Statement<ExposedRow> {
+// The builds that expose any of these editions. `orders.order` decides which still have to be
+// rebuilt. The `where` only saves time, by not sending a fixed name's old builds, and the answer is
+// the same without it. `offset 0` has the newest build looked up once for a name, and not for each
+// of its builds.
+fn exposed_builds(editions: [Text]) -> sql.Statement<ExposedRow> {
   """
     select shown.*, newest_build, introduces_fault,
       array(select source_id from {access.dependencies()} where dependency.image_id = shown.id order by 1)
         as built_from
     from (
-      select owner_id, name, max(id) as newest_build,
-        array_agg(id) as ids, array_agg(introduces_fault) as introduces
+      select max(id) as last_exposed, array_agg(id) as ids, array_agg(introduces_fault) as introduces
       from {traces.exposing(editions)} exposed join {access.images()} on image.id = exposed.image_id
       group by owner_id, name
     ) named
+      cross join lateral (
+        select newest_build from {names.newest_for()} build
+        where build.id = named.last_exposed offset 0) newest
       cross join unnest(ids, introduces) build (id, introduces_fault)
       join {images.all()} shown on shown.id = build.id
-    where newest_build = (select max(image.id) from {access.images()}
-      where image.owner_id = named.owner_id and image.name = named.name)
+    where newest_build = last_exposed
     order by shown.id
     """
 }

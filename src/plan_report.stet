@@ -11,6 +11,7 @@ import ./accounts
 import ./exposures { Build, History }
 import ./flags
 import ./images { Image }
+import ./names
 import ./plans
 import ./sources { World }
 import ./traces
@@ -74,7 +75,7 @@ fn read_facts(edit tx: Tx, counted: [Int]) -> Facts {
   // Postgres expects far too much of a recursive statement, and would spend a second compiling it.
   _ = tx.one<Text>("select set_config('jit', 'off', true)")
 
-  newest = tx.all<Image>("select * from {images.newest()} shown")
+  newest = tx.all<Image>("select * from {names.newest_builds()} shown")
   newest_ids = newest.map(image => image.id.value)
   needed = read_builds(edit tx, needed_builds(newest_ids))
   ids = Set.of(needed.map(build => build.id))

@@ -7,6 +7,7 @@ import server/owned
 import server/verbs { Verbs }
 import ./access
 import ./images { Image }
+import ./names
 
 pub fn add_routes(edit router: http.Router<Text>) {
   router.change("POST /images/:id/retire", retire)
@@ -17,13 +18,11 @@ pub fn add_routes(edit router: http.Router<Text>) {
 // if it had been saved first.
 fn retire(caller: SignedIn<Text>, edit tx: Tx, id: Int) -> Image {
   image = images.get(edit tx, id)
-  own = access.images_of(caller)
-  if tx.one<Int>("select id from {own} where id = {id}") is none {
+  if tx.one<Int>("select id from {access.images_of(caller)} where id = {id}") is none {
     fail error.forbidden("Only its owner can retire a name.")
   }
 
-  if tx.one<Int>("select id from {own} where name = {image.name} and id > {id} limit 1")
-      is not none {
+  if tx.one<Int>("select newest_build from {names.newest_for()} build where id = {id}") != id {
     fail error.conflict("That name has a newer build.", code: "not_newest")
   }
 
@@ -34,6 +33,6 @@ fn retire(caller: SignedIn<Text>, edit tx: Tx, id: Int) -> Image {
 }
 
 fn list_retired(_: SignedIn<Text>, paging: owned.Wanted<100>) -> Page<Image> {
-  rows = images.newest().where("id in (select image_id from {access.retirements()})")
+  rows = names.newest_builds().where("id in (select image_id from {access.retirements()})")
   db.page<Image>(rows, "id", paging.page())
 }
