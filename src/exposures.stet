@@ -3,9 +3,8 @@
 // children, applying an image's rows on the way down and undoing them on the way back.
 import sql { Row }
 
-// `newest_build` is the latest image with the same owner and name, so it also stands for that name.
 // `built_from` has its parent, and the images that it copies from.
-pub data Build is Row { id: Int, parent: Int?, newest_build: Int, built_from: List<Int> }
+pub data Build is Row { id: Int, parent: Int?, built_from: List<Int> }
 
 // The rows that are saved for a file of these flags, at one path. For each of `images`, `origins`
 // has the image that the file came from, or none if it's buried or replaced there.
@@ -14,13 +13,19 @@ pub data History is Row { flags: List<Int>, images: List<Int>, origins: List<Int
 // `flags` ascend. `introduces_fault` says that one of their files came from a build of this name.
 pub data Exposure { flags: List<Int>, introduces_fault: Bool }
 
-// Returns just those of `wanted` that are exposed. It has to have their ancestors too, and `builds`
-// has to have each origin in `histories`.
-pub fn find(wanted: [Build], builds: Map<Int, Build>, histories: [History]) -> Map<Int, Exposure> {
-  var children = Map<Int?, List<Build>>()
-  for build in wanted { children.get_or_insert(build.parent, []).push(build) }
+// Returns just those of `builds` that are exposed. It has to have their ancestors too. A name goes
+// by the id of its newest build, which `newest_builds` has for each build and each origin.
+pub fn find(
+  builds: Map<Int, Build>,
+  histories: [History],
+  newest_builds: Map<Int, Int>,
+) -> Map<Int, Exposure> {
+  var children = Map<Int?, List<Child>>()
+  for id, build in builds {
+    children.get_or_insert(build.parent, []).push(Child { id, name: newest_builds[id] })
+  }
 
-  tree = Tree { children, changes: changes_by_image(builds, histories) }
+  tree = Tree { children, changes: changes_by_image(histories, newest_builds) }
   var visible = Visible.empty(histories), found = Map<Int, Exposure>()
   tree.visit_children(none, edit visible, edit found)
   found
@@ -30,11 +35,11 @@ pub fn find(wanted: [Build], builds: Map<Int, Build>, histories: [History]) -> M
 // none to hide it.
 data Change { place: Int, from_name: Int? }
 
-fn changes_by_image(builds: Map<Int, Build>, histories: [History]) -> Map<Int, List<Change>> {
+fn changes_by_image(histories: [History], newest_builds: Map<Int, Int>) -> Map<Int, List<Change>> {
   var changes = Map<Int, List<Change>>()
   for place, history in histories {
     for at, image in history.images {
-      from_name = history.origins[at].map(origin => builds[origin].newest_build)
+      from_name = history.origins[at].map(origin => newest_builds[origin])
       changes.get_or_insert(image, []).push(Change { place, from_name })
     }
   }
@@ -42,18 +47,19 @@ fn changes_by_image(builds: Map<Int, Build>, histories: [History]) -> Map<Int, L
   changes
 }
 
-type Tree { children: Map<Int?, List<Build>>, changes: Map<Int, List<Change>> }
+data Child { id: Int, name: Int }
+type Tree { children: Map<Int?, List<Child>>, changes: Map<Int, List<Change>> }
 
 // allow(may-not-terminate): a parent is older than its child, and a lineage has at most 500 layers.
 fn Tree.visit_children(self, parent: Int?, edit visible: Visible, edit found: Map<Int, Exposure>) {
-  for build in @children.get(parent) else return {
+  for child in @children.get(parent) else return {
     var undo = List<Change>()
-    if @changes.get(build.id) is some(changes) {
+    if @changes.get(child.id) is some(changes) {
       for change in changes { undo.push(visible.apply(change)) }
     }
 
-    if visible.exposure_of(build) is some(exposure) { found[build.id] = exposure }
-    @visit_children(build.id, edit visible, edit found)
+    if visible.exposure_of(child.name) is some(exposure) { found[child.id] = exposure }
+    @visit_children(child.id, edit visible, edit found)
     for change in undo { _ = visible.apply(change) }
   }
 }
@@ -93,7 +99,7 @@ fn add_to_count(edit counts: Map<Int, Int>, key: Int, amount: Int) {
   if counts[key] == 0 { _ = counts.swap_remove(key) }
 }
 
-fn Visible.exposure_of(self, build: Build) -> Exposure? {
+fn Visible.exposure_of(self, name: Int) -> Exposure? {
   if @by_flag.is_empty() { return none }
-  Exposure { flags: @by_flag.keys().sorted(), introduces_fault: @by_name.has(build.newest_build) }
+  Exposure { flags: @by_flag.keys().sorted(), introduces_fault: @by_name.has(name) }
 }

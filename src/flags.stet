@@ -19,6 +19,23 @@ pub fn add_routes(edit router: http.Router<Text>) {
 // Fails with 404 if there's no such flag.
 pub fn get(edit tx: Tx, id: Int) -> Flag { error.found(tx.find<Flag>(access.flags(), id)) }
 
+// Reads a query's `flag`. A whole number that's too large to be an id is unknown like any other.
+pub fn parse_id(text: Str) -> Int {
+  text.parse_int() catch e {
+    if e is :malformed {
+      fail error.with_field(error.bad_request("must be a whole number"), "flag")
+    }
+
+    fail error.not_found()
+  }
+}
+
+// The ids of the flags in force, or else of the one that's asked for, even if it's withdrawn.
+pub fn counted(edit tx: Tx, only_flag: Int?) -> List<Int> {
+  if only_flag is some(id) { return [get(edit tx, id).id.value] }
+  tx.all<Int>("select id from {access.flags()} where withdrawn_at is null")
+}
+
 type FileName = Text where 1 <= it.size <= 1024
 type Reason = Text where 1 <= it.char_count() <= 2000
 type Editions = List<Edition> where 1 <= it.size <= 500, "must have 1 to 500 editions"

@@ -51,8 +51,7 @@ pub fn plan(world: World, retired: Set<Int>) -> List<Step> {
     }
   }
 
-  names =
-    world.exposed.keys().filter(id => world.builds[id].newest_build == id and not retired.has(id))
+  names = world.exposed.keys().filter(id => world.newest_builds[id] == id and not retired.has(id))
   var sources_by_name = Map<Int, List<Source>>(), after = Map<Int, List<Int>>()
   for at, name in names {
     invariant every id: Int {

@@ -5,15 +5,19 @@ import ./exposures { Build }
 // `use` is the newest build of the name that `was` is a build of.
 pub data Source { was: Int, use: Int }
 
-// `builds` has each name's newest build, the name's earlier builds that it's made from, and all
-// that those are directly built from. `exposed` says in which of the first two a flag is visible.
-pub data World { builds: Map<Int, Build>, exposed: Set<Int> }
+// `builds` has each name's newest build, and the name's earlier builds that it's made from.
+// `newest_builds` gives the name of each of those, and of all that they're directly built from.
+pub data World {
+  builds: read Map<Int, Build>,
+  newest_builds: read Map<Int, Int>,
+  exposed: Set<Int>,
+}
 
 pub fn World.is_built_in_order(self) -> Bool {
   every id, build in @builds { build.built_from.all(source => 0 <= source < id) }
 }
 
-pub spec fn World.name_of(self, id: Int) -> Int? { @builds.get(id)?.newest_build }
+pub spec fn World.name_of(self, id: Int) -> Int? { @newest_builds.get(id) }
 
 // Whether `was` counts as a source of `id`, which is a build of that name. The name's own earlier
 // builds never do, but those that are exposed pass their sources on.
@@ -45,7 +49,7 @@ pub fn World.sources_of(self, name: Int) -> List<Source> {
 
   ids = @source_ids(name).keys().sorted()
   prove every was: Int { ids.has(was) == @is_source(was, name, name) }
-  listed = ids.map(was => Source { was, use: @builds[was].newest_build })
+  listed = ids.map(was => Source { was, use: @newest_builds[was] })
   prove every at, was in ids { listed[at].was == was }
   listed
 }
@@ -72,7 +76,7 @@ fn World.source_ids(self, name: Int) -> Set<Int> {
 
       invariant every done in @builds[id].built_from[..at] { @is_met(done, name, own, found) }
 
-      if @builds[direct].newest_build != name {
+      if @newest_builds[direct] != name {
         prove @is_source(direct, id, name)
         found.add(direct)
       } else if @exposed.has(direct) and not own.has(direct) {
