@@ -25,42 +25,42 @@ pub fn find(
     children.get_or_insert(build.parent, []).push(Child { id, name: newest_builds[id] })
   }
 
-  tree = Tree { children, changes: changes_by_image(histories, newest_builds) }
+  tree = Tree { children, updates: updates_by_image(histories, newest_builds) }
   var visible = Visible.empty(histories), found = Map<Int, Exposure>()
   tree.visit_children(none, edit visible, edit found)
   found
 }
 
-// Shows or hides the file whose history is at `place`. `from_name` is its origin's newest build, or
-// none to hide it.
-data Change { place: Int, from_name: Int? }
+// Says whether a flagged file is visible from some image down. `history` is a position in the list
+// of histories. `from_name` is the name of the file's origin, or none if the file isn't visible.
+data Update { history: Int, from_name: Int? }
 
-fn changes_by_image(histories: [History], newest_builds: Map<Int, Int>) -> Map<Int, List<Change>> {
-  var changes = Map<Int, List<Change>>()
-  for place, history in histories {
-    for at, image in history.images {
-      from_name = history.origins[at].map(origin => newest_builds[origin])
-      changes.get_or_insert(image, []).push(Change { place, from_name })
+fn updates_by_image(histories: [History], newest_builds: Map<Int, Int>) -> Map<Int, List<Update>> {
+  var updates = Map<Int, List<Update>>()
+  for history, History { images, origins, .. } in histories {
+    for at, image in images {
+      from_name = origins[at].map(origin => newest_builds[origin])
+      updates.get_or_insert(image, []).push(Update { history, from_name })
     }
   }
 
-  changes
+  updates
 }
 
 data Child { id: Int, name: Int }
-type Tree { children: Map<Int?, List<Child>>, changes: Map<Int, List<Change>> }
+type Tree { children: Map<Int?, List<Child>>, updates: Map<Int, List<Update>> }
 
 // allow(may-not-terminate): a parent is older than its child, and a lineage has at most 500 layers.
 fn Tree.visit_children(self, parent: Int?, edit visible: Visible, edit found: Map<Int, Exposure>) {
   for child in @children.get(parent) else return {
-    var undo = List<Change>()
-    if @changes.get(child.id) is some(changes) {
-      for change in changes { undo.push(visible.apply(change)) }
+    var undo = List<Update>()
+    if @updates.get(child.id) is some(updates) {
+      for update in updates { undo.push(visible.apply(update)) }
     }
 
     if visible.exposure_of(child.name) is some(exposure) { found[child.id] = exposure }
     @visit_children(child.id, edit visible, edit found)
-    for change in undo { _ = visible.apply(change) }
+    for update in undo { _ = visible.apply(update) }
   }
 }
 
@@ -80,17 +80,17 @@ fn Visible.empty(histories: [History]) -> Visible {
   }
 }
 
-// Returns the change that undoes this one.
-fn Visible.apply(edit self, change: Change) -> Change {
-  before = replace(edit @from_names[change.place], change.from_name)
-  if change.from_name is some(name) { @count(change.place, name, 1) }
-  if before is some(name) { @count(change.place, name, -1) }
-  Change { place: change.place, from_name: before }
+// Returns the update that undoes this one.
+fn Visible.apply(edit self, update: Update) -> Update {
+  before = replace(edit @from_names[update.history], update.from_name)
+  if update.from_name is some(name) { @count(update.history, name, 1) }
+  if before is some(name) { @count(update.history, name, -1) }
+  Update { history: update.history, from_name: before }
 }
 
-fn Visible.count(edit self, place: Int, name: Int, amount: Int) {
+fn Visible.count(edit self, history: Int, name: Int, amount: Int) {
   add_to_count(edit @by_name, name, amount)
-  for flag in @flags[place] { add_to_count(edit @by_flag, flag, amount) }
+  for flag in @flags[history] { add_to_count(edit @by_flag, flag, amount) }
 }
 
 // A key is only there while its count isn't zero.
