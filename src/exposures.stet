@@ -2,13 +2,10 @@
 // a base's rows again for all that's built on it. So this walks down from each image to its
 // children, applying an image's rows on the way down and undoing them on the way back.
 import sql { Row }
+import ./histories { History }
 
 // `built_from` has its parent, and the images that it copies from.
 pub data Build is Row { id: Int, parent: Int?, built_from: List<Int> }
-
-// The rows that are saved for a file of these flags, at one path. For each of `images`, `origins`
-// has the image that the file came from, or none if it's buried or replaced there.
-pub data History is Row { flags: List<Int>, images: List<Int>, origins: List<Int?> }
 
 // `flags` ascend. `introduces_fault` says that one of their files came from a build of this name.
 pub data Exposure { flags: List<Int>, introduces_fault: Bool }

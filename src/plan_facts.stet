@@ -3,10 +3,10 @@
 import sql { Row }
 import server/db { Tx }
 import ./access
-import ./exposures { Build, History }
+import ./exposures { Build }
+import ./histories { History }
 import ./images { Image }
 import ./names
-import ./traces
 
 pub data Facts {
   builds: Map<Int, Build>,       // Those whose files can change the plan.
@@ -27,16 +27,16 @@ pub fn read_all(edit tx: Tx, counted: [Int]) -> Facts {
   for build in take tx.all<Build>(builds_that_matter(images.keys())) { builds[build.id] = build }
 
   var ids = Set.of(builds.keys())
-  histories = tx.all<History>("select * from {traces.histories(counted, ids)}")
+  flagged = histories.find(edit tx, counted, ids)
   for _, build in builds { ids.extend(build.built_from) }
-  for history in histories { ids.extend(history.origins.filter_map(origin => origin)) }
+  for history in flagged { ids.extend(history.origins.filter_map(origin => origin)) }
 
   // Often most of these are newest builds themselves, which needn't be looked up.
   var newest_builds = names.newest_for_all(edit tx, ids.keys().filter(id => not images.has(id)))
   for id, _ in images { newest_builds[id] = id }
 
   retired = Set.of(tx.all<Int>("select image_id from {access.retirements()}"))
-  Facts { builds, histories, newest_builds, images, retired }
+  Facts { builds, histories: flagged, newest_builds, images, retired }
 }
 
 // The plan asks whether a name's newest build is exposed, and then whether the earlier builds of

@@ -5,7 +5,6 @@ import sql { Row }
 import server/db { Page, Tx }
 import ./access
 import ./contents { Contents, Difference, Fate, Place }
-import ./exposures { History }
 import ./layers { File, LayerId, Origin }
 import ./trace_rows { TraceRow }
 
@@ -49,50 +48,6 @@ pub fn load(image_id: Int) -> Contents {
 pub fn visible_within(image_id: Int, path: Str) -> Map<Text, File> {
   rows = db.all<TraceRow>("select * from {within(of_image(image_id), path)} where fate = 'visible'")
   Map.of(rows, row => (copy row.path, row.file()))
-}
-
-// Ids are looked up in runs that have no gaps. A run is short enough that its rows stay in
-// Postgres's cache, from one edition to the next.
-const longest_run = 256
-
-// Returns the rows of these flags' editions in these images, gathered by their places. Places whose
-// rows are alike come as one, so many flagged files that travel together take little memory.
-//
-// An edition may be in millions of other images, and an image may have 200,000 other files. So
-// `hit` hops along the index of each edition, to its first row from the start of the next run on.
-// That takes no more hops than there are runs, or than the edition has rows. It compares pairs so
-// that Postgres can't choose another index.
-pub fn histories(flag_ids: [Int], image_ids: Set<Int>) -> sql.Rows<History> {
-  ids = image_ids.keys().sorted()
-  firsts = ids.filter(id => id % longest_run == 0 or not image_ids.has(id - 1))
-  lasts = ids.filter(id => (id + 1) % longest_run == 0 or not image_ids.has(id + 1))
-  """
-    with recursive hit (flag_id, edition, run) as (
-      select id, unnest(editions) collate "C", 0 from {access.flags()} where id = any({flag_ids})
-      union all
-      select flag_id, hit.edition, width_bucket(found.image_id, {firsts}::bigint[])
-      from hit cross join lateral (
-        select image_id from {access.traces()}
-        where (trace.edition, image_id) >= (hit.edition, ({firsts}::bigint[])[hit.run + 1])
-          and trace.edition <= hit.edition
-        order by trace.edition, image_id limit 1) found
-      where run < {firsts.size})
-    select array_agg(distinct flag_id) as flags, images, origins
-    from (
-      select flag_id, array_agg(image_id) as images, array_agg(origin) as origins
-      from (
-        select path, edition, flag_id, image_id, origin
-        from (select * from hit where run > 0 order by run) hit cross join lateral (
-          select path, image_id, case when fate = 'visible' then origin_image end as origin
-          from {access.traces()} where trace.edition = hit.edition
-            and image_id between ({firsts}::bigint[])[hit.run] and ({lasts}::bigint[])[hit.run]
-          offset 0) found
-        order by path, edition, flag_id, image_id
-      ) saved
-      group by path, edition, flag_id
-    ) place
-    group by images, origins
-    """
 }
 
 // ## Counting
