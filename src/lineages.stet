@@ -1,6 +1,9 @@
 // Proves that an image's contents and counts can be had from the differences that its lineage
-// saved. None of this runs. The spec functions say what the SQL in src/traces.stet is meant to do,
-// and that it does so is only tested.
+// saved. None of this runs. The spec functions say what two queries are meant to do, which are
+// `traces.of_image` and `tallies.by_fate`. That they do so is only tested.
+//
+// Two others read the same rows, and aren't described here: `tallies.exposing`, for the rebuild
+// order, and `histories.find`, for the plan. Nothing about those is proved.
 import ./clearance { FlagTerms, Sighting, judge }
 import ./contents { Contents, Fate, Place }
 import ./layers { Layer }
@@ -26,7 +29,7 @@ spec fn is_highest(row: SavedTrace, saved: [SavedTrace]) -> Bool {
   }
 }
 
-// What `traces.tallies` adds up for one fate.
+// What `tallies.by_fate` adds up for one fate.
 spec fn tally(saved: [SavedTrace], editions: [Text], fate: Fate) -> Int {
   saved.count(row => editions.has(row.trace.edition) and row.trace.fate == fate)
     - saved.count(row => editions.has(row.trace.edition) and row.was == fate)

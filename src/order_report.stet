@@ -10,7 +10,7 @@ import ./flags
 import ./images { Image }
 import ./names
 import ./orders { Exposed }
-import ./traces
+import ./tallies
 
 pub fn add_routes(edit router: http.Router<Text>) {
   router.read("GET /flags/:id/rebuild-order", show_order)
@@ -66,7 +66,7 @@ fn exposed_builds(editions: [Text]) -> sql.Statement<ExposedRow> {
         as built_from
     from (
       select max(id) as last_exposed, array_agg(id) as ids, array_agg(introduces_fault) as introduces
-      from {traces.exposing(editions)} exposed join {access.images()} on image.id = exposed.image_id
+      from {tallies.exposing(editions)} exposed join {access.images()} on image.id = exposed.image_id
       group by owner_id, name
     ) named
       cross join lateral (

@@ -12,6 +12,7 @@ import ./clearance { Clearance, FlagTerms, Sighting }
 import ./contents { Fate }
 import ./flags
 import ./images { Image }
+import ./tallies
 import ./traces { ShownFile }
 
 pub fn add_routes(edit router: http.Router<Text>) {
@@ -57,7 +58,7 @@ fn list_findings(
   editions = flags.get(edit tx, id).editions
   var rows: sql.Rows<FindingRow> = """
     select image.*, status, visible, buried, replaced
-    from {traces.tallies(editions)} tally join {images.all()} image on image.id = tally.image_id
+    from {tallies.by_fate(editions)} tally join {images.all()} image on image.id = tally.image_id
     """
   if filter.status is some(status) { rows = rows.where("status = {status}") }
   if filter.owner is some(owner) { rows = rows.where("owner = {owner}") }

@@ -1,5 +1,6 @@
 // Keeps each image's contents in the database. An image only saves the traces that differ from its
 // parent's, so a small layer on a large base stays small. To read one, the nearest row wins.
+// src/tallies.stet and src/histories.stet read many images' rows at once.
 import json { Json }
 import sql { Row }
 import server/db { Page, Tx }
@@ -48,57 +49,6 @@ pub fn load(image_id: Int) -> Contents {
 pub fn visible_within(image_id: Int, path: Str) -> Map<Text, File> {
   rows = db.all<TraceRow>("select * from {within(of_image(image_id), path)} where fate = 'visible'")
   Map.of(rows, row => (copy row.path, row.file()))
-}
-
-// ## Counting
-
-// `status` is the worst fate that the image has a count for.
-pub data Tally is Row { image_id: Int, status: Fate, visible: Int, buried: Int, replaced: Int }
-
-// Counts the traces of these editions by their fates, in every image that has any. Each saved row
-// adds one to its fate, and takes one from the fate that it had in the parent. So an image's counts
-// are sums over its lineage, and a base's rows are read once, however many images are built on it.
-pub fn tallies(editions: [Text]) -> sql.Rows<Tally> {
-  """
-    select *,
-      case when visible > 0 then 'visible' when buried > 0 then 'buried' else 'replaced' end as status
-    from (
-      select lineage.image_id,
-        sum(visible)::bigint as visible, sum(buried)::bigint as buried, sum(replaced)::bigint as replaced
-      from (
-        select image_id,
-          count(*) filter (where fate = 'visible') - count(*) filter (where was = 'visible') as visible,
-          count(*) filter (where fate = 'buried') - count(*) filter (where was = 'buried') as buried,
-          count(*) filter (where fate = 'replaced') - count(*) filter (where was = 'replaced') as replaced
-        from {access.traces()} where edition = any({editions}::text[]) group by image_id
-      ) step join {access.lineage()} on lineage.ancestor_id = step.image_id
-      group by lineage.image_id
-    ) total
-    """
-}
-
-// `introduces_fault` says that the image's own layers put one of the files that it exposes.
-pub data Exposing is Row { image_id: Int, introduces_fault: Bool }
-
-// The images whose tally of visible files is above zero. Only an ancestor that changes that count
-// is added in, so a long line of builds that each put the file again costs no more than its length.
-pub fn exposing(editions: [Text]) -> sql.Rows<Exposing> {
-  """
-    with step as (
-      select image_id,
-        count(*) filter (where fate = 'visible') - count(*) filter (where was = 'visible') as visible,
-        bool_or(fate = 'visible' and origin_image = image_id) as introduces_fault
-      from {access.traces()} where edition = any({editions}::text[]) group by image_id)
-    select image_id, bool_or(introduces_fault) as introduces_fault
-    from (
-      select image_id, 0 as visible, introduces_fault from step
-      union all
-      select heir, visible, false from step cross join unnest(array(
-        select lineage.image_id from {access.lineage()} where ancestor_id = step.image_id)) heir
-      where visible <> 0
-    ) part
-    group by image_id having sum(visible) > 0
-    """
 }
 
 // ## Showing
