@@ -6,8 +6,8 @@ from pathlib import Path
 
 sys.dont_write_bytecode = True
 sys.path.insert(0, str(Path(__file__).parent.parent / "test" / "support"))
-from fleet import LIBRARIES, TEAMS, Fleet, at_once, flag_libraries
-from service import running
+from fleet import LIBRARIES, TEAMS, Fleet, flag_libraries
+from service import at_once, running
 
 MOST_SECONDS = 10
 

@@ -6,8 +6,8 @@ from pathlib import Path
 
 sys.dont_write_bytecode = True
 sys.path.insert(0, str(Path(__file__).parent.parent / "test" / "support"))
-from fleet import Fleet, at_once
-from service import copy, put, running
+from fleet import Fleet
+from service import at_once, copy, put, running
 
 NAMES = 1000
 DAYS = 365

@@ -5,8 +5,8 @@ from pathlib import Path
 
 sys.dont_write_bytecode = True
 sys.path.insert(0, str(Path(__file__).parent.parent / "test" / "support"))
-from fleet import Fleet, at_once
-from service import put, running
+from fleet import Fleet
+from service import at_once, put, running
 
 with running() as admin:
     os, fleet = admin.add_team("os"), Fleet(admin, names=1000)

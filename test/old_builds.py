@@ -1,22 +1,16 @@
 #!/usr/bin/env python3
-"""Checks that the plan doesn't read the files of builds that can no longer change its answer.
-
-It counts the rows that Postgres reads, which unlike a time is the same on every machine.
-"""
+"""Checks that the plan doesn't read the files of builds that can no longer change its answer."""
 import sys
 from pathlib import Path
 
 sys.dont_write_bytecode = True
 sys.path.insert(0, str(Path(__file__).parent / "support"))
 from fleet import LIBRARIES, Fleet, flag_libraries
-from service import copy, hide, running, sql, traces_read
+from service import copy, hide, rows_read, running, sql
 
 NAMES = 24
 DAYS = 40
 BASE = 1
-
-# Postgres may plan a statement differently after its fifth use.
-REPEATS = 8
 
 # Each way of building, and how many steps it leaves, with the base's.
 WAYS = {
@@ -41,11 +35,10 @@ for way, (recipe, steps) in WAYS.items():
         fleet.build_daily(recipe, DAYS)
     sql("analyze trace, lineage, image, dependency, flag")  # As Postgres soon would by itself.
 
-    before = traces_read()
-    with running() as service:
-        for _ in range(REPEATS):
-            assert len(service.get("/rebuild-plan")["steps"]) == steps
-    read = (traces_read() - before) // REPEATS
+    def ask(service):
+        assert len(service.get("/rebuild-plan")["steps"]) == steps
+
+    read = rows_read(ask)
     if not 0 < read <= MOST_ROWS:
         failures.append(f"when each build {way}, the plan read {read} rows")
 

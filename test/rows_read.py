@@ -1,28 +1,18 @@
 #!/usr/bin/env python3
-"""Checks that other teams' large images don't slow down work on small ones.
-
-It counts the rows that Postgres reads, which unlike a time is the same on every machine.
-"""
+"""Checks that other teams' large images don't slow down work on small ones."""
 import sys
 from pathlib import Path
 
 sys.dont_write_bytecode = True
 sys.path.insert(0, str(Path(__file__).parent / "support"))
-from service import copy, put, running, sql, traces_read
+from service import copy, put, rows_read, running, sql
 
 # The large images have 300,000 rows between them, and the small ones a few hundred.
 MOST_ROWS = 1000
 
-# Postgres may plan a statement differently after its fifth use.
-REPEATS = 8
-
 
 def check(name, work):
-    before = traces_read()
-    with running() as service:
-        for _ in range(REPEATS):
-            work(service)
-    read = (traces_read() - before) // REPEATS
+    read = rows_read(work)
     if not 0 < read <= MOST_ROWS:
         failures.append(f"{name} read {read} rows")
 

@@ -7,10 +7,14 @@ from pathlib import Path
 
 sys.dont_write_bytecode = True
 sys.path.insert(0, str(Path(__file__).parent / "support"))
-from fleet import at_once
-from service import copy, hide, put, running, sql
+from service import at_once, copy, hide, put, running, sql
 
 FILES = 2000
+
+# Charging far more would meet any ratio. So a file at a path of 40 bytes has to cost under this
+# many bytes to put, and to copy. Both are a few percent above what it costs.
+MOST_PUT_CHARGE = 553
+MOST_COPY_CHARGE = 456
 
 rng = random.Random(1)
 failures = []
@@ -85,9 +89,8 @@ with running() as admin:
     check("long names", lambda: add_empty_images(team, lambda: wide_text(255), lambda: None))
     check("long notes", lambda: add_empty_images(team, lambda: "noted", lambda: wide_text(rng.randint(300, 3000))))
 
-    # Charging far more would pass all of the above. These cost 527 and 380 under the first estimate.
     source, put_charge = charge_per_file(team, [put("/" + word(39), word(8)) for _ in range(FILES)])
     _, copy_charge = charge_per_file(team, [copy(source, "/", "/")])
-    assert put_charge < 1.05 * 527 and copy_charge < 1.2 * 380, (put_charge, copy_charge)
+    assert put_charge < MOST_PUT_CHARGE and copy_charge < MOST_COPY_CHARGE, (put_charge, copy_charge)
 
 assert not failures, "\n".join(failures)

@@ -1,6 +1,4 @@
 """Eight teams' names that are each built once a day, for as many days as a script needs."""
-from concurrent.futures import ThreadPoolExecutor
-
 from service import put, sql
 
 TEAMS = 8
@@ -16,11 +14,6 @@ DROP_FOREIGN_KEYS = """
 
 def flag_libraries(admin):
     return [admin.add_flag([f"bad {n}"]) for n in range(len(LIBRARIES))]
-
-
-def at_once(callers, ask):
-    with ThreadPoolExecutor(len(callers)) as pool:
-        return list(pool.map(ask, callers))
 
 
 class Fleet:

@@ -33,15 +33,6 @@ def timed_steps(service):
     return steps
 
 
-def retired_ids(service):
-    page = service.get("/retired")
-    items = page["items"]
-    while page.get("next"):
-        page = service.get(f"/retired?after={page['next']}")
-        items += page["items"]
-    return [image["id"] for image in items]
-
-
 def check_chain(build_chain, flags_of):
     """`build_chain` makes each name wait for the one before it, and returns their newest builds."""
     with running() as service:
@@ -77,4 +68,4 @@ def check_chain(build_chain, flags_of):
         for name, image in enumerate(newest):
             teams[name % len(teams)].retire(image)
         assert timed_steps(service) == []
-        assert retired_ids(service) == everyone
+        assert [image["id"] for image in service.all_items("/retired")] == everyone

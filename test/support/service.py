@@ -8,6 +8,7 @@ import subprocess
 import time
 import urllib.error
 import urllib.request
+from concurrent.futures import ThreadPoolExecutor
 
 
 def digest(text):
@@ -47,6 +48,15 @@ class Service:
     def get(self, path):
         return self.call(path, None, 200)
 
+    def all_items(self, path):
+        """Returns the items of every page of a list."""
+        items, after = [], ""
+        while after is not None:
+            page = self.get(f"{path}?after={after}")
+            items += page["items"]
+            after = page.get("next")
+        return items
+
     def submit(self, name, parent, layers, status):
         listed = [{"changes": changes} for changes in layers]
         return self.call("/images", {"name": name, "parent": parent, "layers": listed}, status)
@@ -64,6 +74,11 @@ class Service:
     def add_flag(self, texts):
         flag = {"file": "libssl", "reason": "It leaks keys.", "editions": list(map(digest, texts))}
         return self.call("/flags", flag, 201)["id"]
+
+
+def at_once(callers, ask):
+    with ThreadPoolExecutor(len(callers)) as pool:
+        return list(pool.map(ask, callers))
 
 
 @contextlib.contextmanager
@@ -103,7 +118,18 @@ def sql(statement):
     return subprocess.run(psql("-c", statement), check=True, stdout=subprocess.PIPE, text=True).stdout
 
 
-def traces_read():
+def rows_read(work):
+    """Returns how many files' rows Postgres reads for `work`, on a server that's started for it.
+    Unlike a time, that's the same on every machine."""
+    repeats = 8  # Postgres may plan a statement differently after its fifth use.
+    before = rows_read_so_far()
+    with running() as service:
+        for _ in range(repeats):
+            work(service)
+    return (rows_read_so_far() - before) // repeats
+
+
+def rows_read_so_far():
     # A connection reports the last of its counts as it closes.
     others = """select count(*) from pg_stat_activity where datname = current_database()
         and backend_type = 'client backend' and pid <> pg_backend_pid()"""

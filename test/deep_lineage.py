@@ -1,5 +1,5 @@
 #!/usr/bin/env python3
-"""Follows one fault through a few thousand images, which several callers submit at once."""
+"""Follows one fault through a few thousand images, in a lineage that's as deep as is allowed."""
 import sys
 from concurrent.futures import ThreadPoolExecutor
 from pathlib import Path
@@ -26,11 +26,7 @@ with running() as service:
         expected = dict(pool.map(add_app, range(APPS))) | {image: "visible" for image in chain}
 
     flag = service.add_flag(["bad"])
-    reported, after = {}, ""
-    while after is not None:
-        page = service.get(f"/flags/{flag}/images?after={after}")
-        reported |= {item["image"]["id"]: item["status"] for item in page["items"]}
-        after = page.get("next")
+    reported = {item["image"]["id"]: item["status"] for item in service.all_items(f"/flags/{flag}/images")}
     assert reported == expected
 
     waves = {None: 0}
