@@ -6,25 +6,26 @@ from pathlib import Path
 
 sys.dont_write_bytecode = True
 sys.path.insert(0, str(Path(__file__).parent.parent / "test" / "support"))
-from names import BUILDS, FLAGS, NAMES, check_chain, fault
+from chain_check import BUILDS, NAMES, check_chain
+from fleet import LIBRARIES, TEAMS
 from service import copy
 
 MAX_LAYERS = 500
 
 
-def build_once(add):
-    images = [add(0, None, [fault(number) for number in range(FLAGS)])]
+def build_once(fleet):
+    images = [fleet.add(0, None, LIBRARIES)]
     for name in range(1, NAMES):
         if name % MAX_LAYERS == 0:
-            images.append(add(name, None, [copy(images[-1], "/lib", "/lib")]))
+            images.append(fleet.add(name, None, [copy(images[-1], "/lib", "/lib")]))
         else:
-            images.append(add(name, images[-1], [fault(name)]))
+            images.append(fleet.add(name, images[-1], [LIBRARIES[name % len(LIBRARIES)]]))
     return images
 
 
-def build_chain(add):
-    with ThreadPoolExecutor(8) as pool:
-        return [max(builds) for builds in zip(*pool.map(build_once, [add] * BUILDS))]
+def build_chain(fleet):
+    with ThreadPoolExecutor(TEAMS) as pool:
+        fleet.newest = [max(builds) for builds in zip(*pool.map(build_once, [fleet] * BUILDS))]
 
 
-check_chain(build_chain, lambda name: list(range(1, FLAGS + 1)))
+check_chain(build_chain, lambda name: list(range(1, len(LIBRARIES) + 1)))

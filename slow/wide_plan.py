@@ -5,14 +5,16 @@ from pathlib import Path
 
 sys.dont_write_bytecode = True
 sys.path.insert(0, str(Path(__file__).parent.parent / "test" / "support"))
-from names import FLAGS, by_rounds, check_chain, fault
+from chain_check import BUILDS, check_chain
+from fleet import LIBRARIES, TEAMS
 from service import copy
 
 
-def changes_for(build, name, last):
-    if build == 0 or name == 0:
-        return [fault(number) for number in range(FLAGS)]
-    return [copy(last[name - 1], "/", f"/{name}")]
+def recipe(name, last):
+    return None, [copy(last[name - 1], "/", f"/{name}")] if name > 0 and last[name - 1] else LIBRARIES
 
 
-check_chain(lambda add: by_rounds(add, changes_for), lambda name: list(range(1, FLAGS + 1)))
+check_chain(
+    lambda fleet: fleet.build(recipe, rounds=BUILDS, callers=TEAMS),
+    lambda name: list(range(1, len(LIBRARIES) + 1)),
+)

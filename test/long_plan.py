@@ -5,15 +5,17 @@ from pathlib import Path
 
 sys.dont_write_bytecode = True
 sys.path.insert(0, str(Path(__file__).parent / "support"))
-from names import FLAGS, by_rounds, check_chain, fault
+from chain_check import BUILDS, check_chain
+from fleet import LIBRARIES, TEAMS
 from service import copy
 
 
-def changes_for(build, name, last):
-    return [fault(name)] + ([copy(last[name - 1], "/lib", "/opt")] if build and name else [])
+def recipe(name, last):
+    copies = [copy(last[name - 1], "/lib", "/opt")] if name > 0 and last[name - 1] else []
+    return None, [LIBRARIES[name % len(LIBRARIES)]] + copies
 
 
 check_chain(
-    lambda add: by_rounds(add, changes_for),
-    lambda name: sorted({name % FLAGS + 1, max(name - 1, 0) % FLAGS + 1}),
+    lambda fleet: fleet.build(recipe, rounds=BUILDS, callers=TEAMS),
+    lambda name: sorted({each % len(LIBRARIES) + 1 for each in (name, max(name - 1, 0))}),
 )

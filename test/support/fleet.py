@@ -1,4 +1,6 @@
-"""Eight teams' names that are each built once a day, for as many days as a script needs."""
+"""Eight teams' names, which go by their numbers and are built in rounds, and 50 libraries to flag."""
+from concurrent.futures import ThreadPoolExecutor
+
 from service import put, sql
 
 TEAMS = 8
@@ -12,8 +14,12 @@ DROP_FOREIGN_KEYS = """
         drop constraint if exists lineage_ancestor_id_fkey;"""
 
 
-def flag_libraries(admin):
-    return [admin.add_flag([f"bad {n}"]) for n in range(len(LIBRARIES))]
+def flag_libraries(admin, editions=1):
+    """Raises a flag for each library. Its other editions are in no image."""
+    return [
+        admin.add_flag([f"bad {n}"] + [f"other {n} {other}" for other in range(editions - 1)])
+        for n in range(len(LIBRARIES))
+    ]
 
 
 class Fleet:
@@ -21,20 +27,24 @@ class Fleet:
         self.teams = [admin.add_team(f"team-{n}") for n in range(TEAMS)]
         self.newest = [None] * names
 
-    def build(self, recipe):
-        """Builds every name. `recipe` takes a name's number and every name's last build, and returns
-        a parent and changes."""
-        built = []
-        for name in range(len(self.newest)):
-            parent, changes = recipe(name, self.newest)
-            built.append(self.teams[name % TEAMS].add_image(f"name-{name}", parent, [changes]))
-        self.newest = built
+    def owner(self, name):
+        return self.teams[name % TEAMS]
+
+    def add(self, name, parent, changes):
+        return self.owner(name).add_image(f"name-{name}", parent, [changes])
+
+    def build(self, recipe, rounds=1, callers=1):
+        """Builds every name in each round. `recipe` takes a name's number and every name's last build,
+        and returns a parent and changes. With one caller, a round's ids are in the names' order."""
+        names = range(len(self.newest))
+        with ThreadPoolExecutor(callers) as pool:
+            for _ in range(rounds):
+                self.newest = list(pool.map(lambda name: self.add(name, *recipe(name, self.newest)), names))
 
     def build_daily(self, recipe, days):
         """Submitting takes too long, so after three days this repeats the last one's rows. It leaves
         out the layers' JSON, which no report reads."""
-        for _ in range(3):
-            self.build(recipe)
+        self.build(recipe, rounds=3)
         size, more = len(self.newest), days - 3
         today, yesterday = self.newest[0], self.newest[0] - size
 
