@@ -43,8 +43,8 @@ README.md explains the words that are used here, and gives the rules that aren't
   Hiding a path that has nothing is allowed.
 - A put over a directory buries all that was in it, since it lists what a layer really holds. A file
   that's put or copied beneath a file buries that.
-- A layer that writes a path twice, or writes both a file and something beneath it, gets 422.
-- A copy takes visible files only. A directory is merged into `to`. A copy that finds nothing gets 422.
+- A copy takes visible files only, and a directory is merged into `to`.
+- A layer that's refused for its changes gets 422, which names a change that has the problem.
 - A file is reported as it was when its edition was last put at its path, whatever its fate. So
   putting the same bytes again gives them a new origin.
 
@@ -54,8 +54,7 @@ README.md explains the words that are used here, and gives the rules that aren't
   bytes itself.
 - A new flag takes clearance away at once. A withdrawn one no longer blocks it, but its reports can
   still be read.
-- An exposed image leaves the rebuild order once its name's newest build isn't exposed. It stays in
-  the flag's report, and stays uncleared.
+- An exposed image stays in the flag's report, and stays uncleared, after its name is rebuilt.
 - In the rebuild order, a build waits for its parent and the images that it copies from, if they're in
   the order, whether or not the fault came from them.
 - `introduces_fault` in the rebuild order means that the image's own layers put a flagged file that's
@@ -73,7 +72,8 @@ README.md explains the words that are used here, and gives the rules that aren't
 
 - Every account can read, build on and copy from every image.
 - Any maintainer can issue a token for any account but the admin's, which gets 409. Maintainers are
-  trusted with that, though it lets them act as a team. So is whoever can write to the database.
+  trusted with that, though it lets them act as a team. Whoever can write to the database is trusted
+  too.
 - Images are never deleted. An account that would pass its quota gets 403. What it's charged is an
   estimate, and the database may take half as much again, or more for what an older version charged.
   Long paths and names cost more for each byte.
