@@ -214,8 +214,8 @@ checks that only the six functions listed in src/main.stet write to the database
 ## Running the checks
 
 `stet prove --thorough` checks the proofs. `stet test --thorough --scripts` runs the tests in src/ and
-the scripts in test/, which need Python and `psql`. The scripts in slow/ take minutes, so they're run
-by hand, each on a new database:
+the scripts in test/, which need Python and `psql`. The scripts in slow/ take up to three minutes each,
+so you run them by hand, on a new database:
 
     stet build
     PROGRAM=tmp/main PORT=8090 URL=http://127.0.0.1:8090 DATA=$(mktemp -d) \
